@@ -6,7 +6,7 @@ import net
 import system
 import tasks
 import server/listener
-import ./protocol { HostName }
+import ./address { HostName }
 import ./talk
 
 data Options is cli.Cli {
@@ -17,12 +17,12 @@ data Options is cli.Cli {
 // The exit code is 2 for a bad option, and 1 for any other failure.
 fn main() {
   system.private_file_modes()  // so that this machine's other users can't read the mail
-  Options { listen: address, hostname } = cli.read<Options>("lmtpd")
+  Options { listen, hostname } = cli.read<Options>("lmtpd")
   has_listened = listener.serve(
-    address.host,
-    address.port,
+    listen.host,
+    listen.port,
     talk.options,
-    port => Console.line("listening on {address.line_with_port(port)}"),
+    port => Console.line("listening on {listen.line_with_port(port)}"),
     connection => talk.handle_connection(edit connection, hostname),
     talk.send_goodbye,
   )

@@ -1,12 +1,6 @@
 // Parses the lines that a client sends into commands (RFC 2033, RFC 5321).
+import ./address { HostName }
 import ./replies { Reply }
-
-const host_name_bytes =
-  ascii_set_where(c => c is 'a'..='z' | 'A'..='Z' | '0'..='9' | '-' | '.' | '_' | ':' | '[' | ']')
-
-// A domain or an address in brackets. It's safe to put in a reply or a header.
-pub type HostName = Text
-  where 1 <= it.size <= 255 and it.bytes.all(b => host_name_bytes.has(b)), "must be a host's name"
 
 pub type Command =
   | hello(client: HostName)

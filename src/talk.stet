@@ -1,7 +1,8 @@
 // Handles one connection: it reads each command, and sends the reply.
 import net
 import server/listener
-import ./protocol { HostName }
+import ./address { HostName }
+import ./protocol
 import ./replies { Reply }
 
 const max_line_size = 4_096  // RFC 5321 asks for 512 bytes, and more for each extension.

@@ -1,0 +1,67 @@
+// Mail addresses. One address has many spellings, so rules compare keys and never the text.
+
+const max_size = 512  // RFC 5321 asks for 256, but lists and forwarders go past that.
+
+const atom_bytes = ascii_set_where(c => c is '!'..='~' and not `()<>[]:;@\,"`.has(c))
+
+const host_name_bytes =
+  ascii_set_where(c => c is 'a'..='z' | 'A'..='Z' | '0'..='9' | '-' | '.' | '_' | ':' | '[' | ']')
+
+// A domain or an address in brackets. It's safe to put in a reply or a header.
+pub type HostName = Text
+  where 1 <= it.size <= 255 and it.bytes.all(b => host_name_bytes.has(b)), "must be a host's name"
+
+pub type Address {
+  pub readonly text: Text,    // as it was written
+  pub readonly local: Text,   // in lower case, without quotes
+  pub readonly domain: Text,  // in lower case, and empty for a bare name such as "postmaster"
+}
+  // An address can't break out of the header that it's written in.
+  claim every byte in @text.bytes { ' ' <= byte <= '~' }
+
+pub fn Address.parse(text: Str) -> Address? {
+  if text.size > max_size or not text.bytes.all(byte => ' ' <= byte <= '~') { return none }
+  (local, rest) = try if text.starts_with(`"`) { cut_quoted(text) } else { cut_atoms(text) }
+  if local.is_empty() { return none }
+  if rest.is_empty() {
+    return Address { text, local: local.lower_ascii(), domain: "" }
+  }
+
+  domain = try HostName.of((try rest.strip_prefix("@")).trim_suffix("."))
+  Address { text, local: local.lower_ascii(), domain: domain.lower_ascii() }
+}
+
+// Returns an unquoted local part, and what follows it.
+fn cut_atoms(text: Str) -> (Text, Str) {
+  end = text.skip(0, atom_bytes)
+  (copy text[..end], text[end..])
+}
+
+// Returns what's inside the quotes that `text` begins with, and what follows them.
+fn cut_quoted(text: Str) -> (Text, Str)? {
+  var local = "", is_escaped = false
+  for at in 1..text.size {
+    byte = text[at]
+    if not is_escaped and byte == '"' { return (local, text[at + 1..]) }
+    is_escaped = not is_escaped and byte == '\\'
+    if not is_escaped { local.push(byte) }
+  }
+
+  none
+}
+
+// The same for every spelling of this address.
+pub fn Address.key(self) -> Text { joined(@local, @domain) }
+
+// The key without a tag, so ann+shop@example.org gives ann@example.org.
+pub fn Address.untagged_key(self) -> Text { joined(untagged(@local), @domain) }
+
+// A name that begins with a plus sign, as a phone number does, isn't a tag.
+fn untagged(local: Str) -> Str {
+  (name, _) = local.cut('+')
+  if name.is_empty() { local } else { name }
+}
+
+fn joined(local: Str, domain: Str) -> Text {
+  if domain.is_empty() { copy local } else { "{local}@{domain}" }
+}

@@ -1,0 +1,29 @@
+fn parsed(text: Str) -> Address { Address.parse(text) else panic("{text} is an address") }
+
+test "every spelling of an address has one key" {
+  text = each("ann@x.test", "ANN@X.Test", `"ann"@x.test`, `"a\nn"@x.test`, "ann@x.test.")
+  expect parsed(text).key() == "ann@x.test"
+  expect parsed(text).text == text
+}
+
+expect parsed(`"a@b \"c\\"@x.test`).local == `a@b "c\`
+expect parsed("Postmaster").key() == "postmaster"
+expect parsed("ann@[192.0.2.1]").domain == "[192.0.2.1]"
+
+expect parsed(each("Ann+shop@x.test", "ann+@x.test", "ann+a+b@x.test")).untagged_key()
+  == "ann@x.test"
+
+expect parsed("+15550100@x.test").untagged_key() == "+15550100@x.test"
+
+test "what isn't an address is refused" {
+  expect Address.parse(each("", "@x.test", "ann@", "ann@.", "a@b@x.test", "a b@x.test")) is none
+  expect Address.parse(each(`""@x.test`, `"ann@x.test`, `"a"b@x.test`, "zoë@x.test")) is none
+  expect Address.parse("\"a\r\nBcc: b\"@x.test") is none
+  expect Address.parse("{"a".repeat(506)}@x.test") is none
+}
+
+test "any text is either refused or kept as it was written" (text: Text) {
+  if Address.parse(each(text, "\"{text}", "{text}@x.test")) is some(address) {
+    expect address.text.contains(text) and not address.local.is_empty()
+  }
+}
