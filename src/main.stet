@@ -1,30 +1,49 @@
-// lmtpd --listen HOST:PORT [--hostname NAME]
+// lmtpd --listen HOST:PORT --config FILE
 //
-// An LMTP server that puts mail into its owners' mailboxes.
+// An LMTP server that puts mail into its owners' mailboxes. README.md describes the config.
 import cli
 import net
+import settings
 import system
 import tasks
+import server/config as server_config
 import server/listener
 import ./address { HostName }
+import ./config { Config }
+import ./directory { Directory, Mistake }
+import ./site { MessageLimit, Site }
 import ./talk
 
 data Options is cli.Cli {
-  listen: net.Address,               // where the gateway connects
-  hostname: HostName = "localhost",  // what this server calls itself
+  listen: net.Address,                           // where the gateway connects
+  config: cli.File,                              // the JSON file of owners and aliases
+  hostname: HostName = "localhost",              // what this server calls itself
+  max_message_bytes: MessageLimit = 52_428_800,  // the largest message that's accepted
 }
 
-// The exit code is 2 for a bad option, and 1 for any other failure.
-fn main() {
-  system.private_file_modes()  // so that this machine's other users can't read the mail
-  Options { listen, hostname } = cli.read<Options>("lmtpd")
+fn load_site(options: Options) -> Site {
+  directory = Directory(settings.json_file<Config>(options.config.path())) catch Mistake(e) {
+    fail server_config.exit_error(2, "{options.config}: {e.address} {e.problem.words}")
+  }
+
+  Site { hostname: options.hostname, max_message_bytes: options.max_message_bytes, directory }
+}
+
+fn serve(listen: net.Address, site: Site) {
   has_listened = listener.serve(
     listen.host,
     listen.port,
     talk.options,
     port => Console.line("listening on {listen.line_with_port(port)}"),
-    connection => talk.handle_connection(edit connection, hostname),
+    connection => talk.handle_connection(edit connection, site),
     talk.send_goodbye,
   )
   if not has_listened { tasks.quit(1) }
+}
+
+// The exit code is 2 for a bad option or config, and 1 for any other failure.
+fn main() {
+  system.private_file_modes()  // so that this machine's other users can't read the mail
+  options = cli.read<Options>("lmtpd")
+  serve(options.listen, load_site(options))
 }

@@ -1,20 +1,31 @@
 // These tests run the real main on a simulated network, disk and clock.
-import server/scenarios { checkpoint, send_sigterm, wait, write_bytes }
+import server/scenarios { checkpoint, run_command, send_sigterm, wait, write_bytes }
+import ./scenes { arguments, codes, send }
 
 with scenarios
 
+const owners = """
+  \{
+    "owners": [\{"address": "ann@x.test"}, \{"address": "bob@x.test"}],
+    "aliases": \{"sales@x.test": "ann@x.test"}
+  }
+  """
+
 fn with_server(scenario: fn()) {
-  scenarios.run(main, settings: ["--listen", "127.0.0.1:8090", "--hostname", "mx.test"], scenario)
+  scenarios.run(main, settings: arguments, files: [("config.json", owners)], scenario)
 }
 
-// Sends text on the named connection, which stays open, and returns what arrives within a second.
-fn send(connection: Str, text: Str) -> Text {
-  write_bytes(connection, text, 1s).bytes().utf8_lossy()
-}
+// ## Starting
 
-// Returns the code of each reply, from its last line.
-fn codes(replies: Str) -> Text {
-  replies.lines().filter(line => line.get(3) == ' ').map(line => line.first_bytes(3)).join(" ")
+test "a bad config stops the server, which says why" {
+  (text, reason) = each(
+    (`{"owners": [], "aliases": {"a@x.test": "b@x.test"}}`, "leads to no owner"),
+    (`{"owners": [], "alias": {}}`, "alias"),
+  )
+  scenarios.run(main, autostart: false, files: [("config.json", text)], () => {
+    outcome = run_command(arguments.join(" "))
+    expect outcome.exit_code == 2 and outcome.stderr.contains(reason)
+  })
 }
 
 // ## Connections
@@ -61,5 +72,36 @@ test "a shutdown doesn't wait for an idle client" {
     expect since.exit_codes() == [0]
     expect checkpoint().at - since.at < 3_000
     expect codes(send("a", "")) == "421"
+  })
+}
+
+// ## Envelopes
+
+test "each recipient is accepted or refused by itself" {
+  with_server(() => {
+    expect codes(send("a", "LHLO a\r\nMAIL FROM:<>\r\n")) == "220 250 250"
+    expect send("a", "RCPT TO:<cy@x.test>\r\n") == "550 5.1.1 No such user here\r\n"
+    expect codes(send("a", "RCPT TO:<Sales+a@x.test>\r\nRCPT TO:<>\r\nRCPT TO:<bob@x.test>\r\n"))
+      == "250 501 250"
+  })
+}
+
+test "commands have to come in order, and RSET or LHLO starts again" {
+  with_server(() => {
+    expect codes(send("a", "MAIL FROM:<>\r\nLHLO a\r\nRCPT TO:<ann@x.test>\r\n"))
+      == "220 503 250 503"
+    expect codes(send("a", "MAIL FROM:<>\r\nMAIL FROM:<>\r\n")) == "250 503"
+    expect codes(send("a", "{each("RSET", "LHLO b")}\r\nRCPT TO:<ann@x.test>\r\nMAIL FROM:<>\r\n"))
+      == "250 503 250"
+  })
+}
+
+test "a declared size and the number of recipients are limited" {
+  with_server(() => {
+    expect send("a", "LHLO a\r\n").contains("250-SIZE 52428800\r\n")
+    expect codes(send("a", "MAIL FROM:<> SIZE=52428801\r\nMAIL FROM:<> SIZE=52428800\r\n"))
+      == "552 250"
+    expect codes(send("a", "RCPT TO:<ann@x.test>\r\n".repeat(1_001)))
+      == "250 ".repeat(1_000) + "452"
   })
 }

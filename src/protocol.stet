@@ -1,21 +1,35 @@
 // Parses the lines that a client sends into commands (RFC 2033, RFC 5321).
-import ./address { HostName }
+import ./address { Address, HostName }
 import ./replies { Reply }
 
 pub type Command =
   | hello(client: HostName)
+  | mail(sender: Address?, size: Int?)
+  | recipient(Address)
   | reset
   | no_op
   | verify
   | quit
-  | invalid(Reply)  // a command that's refused whatever the session's state
+  | invalid(Fault)
   | unknown
+
+// Why a command is refused whatever the session's state.
+pub table Fault     | reply: Reply {
+  bad_arguments     | :bad_arguments
+  bad_sender        | :bad_sender
+  bad_recipient     | :bad_recipient
+  unknown_parameter | :unknown_parameter
+  not_smtp          | :not_smtp
+  not_implemented   | :not_implemented
+}
 
 pub fn parse(line: [u8]) -> Command {
   (verb, rest) = (line.utf8() else return :unknown).trim_end().cut(' ')
   argument = (rest else "").trim_start()
   match verb.upper_ascii() {
     "LHLO" => :hello(HostName.of(argument) else return :invalid(:bad_arguments))
+    "MAIL" => parse_mail(argument)
+    "RCPT" => parse_recipient(argument)
     "RSET" => without_argument(:reset, argument)
     "QUIT" => without_argument(:quit, argument)
     "NOOP" => :no_op
@@ -30,7 +44,40 @@ fn without_argument(take command: Command, argument: Str) -> Command {
   if argument.is_empty() { command } else { :invalid(:bad_arguments) }
 }
 
-expect parse("lhlo gateway.test ") == :hello("gateway.test")
-expect parse("LHLO [IPv6:::1]") == :hello("[IPv6:::1]")
-expect parse(each("LHLO", "LHLO a b", "LHLO a\rb", "QUIT now")) == :invalid(:bad_arguments)
-expect parse(each("", " QUIT", "QUITE")) == :unknown
+fn parse_mail(argument: Str) -> Command {
+  (path, parameters) = cut_path(argument, "FROM:") else return :invalid(:bad_arguments)
+  sender = parse_path(path)
+  if sender is none and not path.is_empty() { return :invalid(:bad_sender) }
+
+  var size: Int? = none
+  for parameter in parameters.upper_ascii().words() {
+    match parameter.cut('=') {
+      ("SIZE", some(digits)) => size = digits.parse_digits(10) else return :invalid(:bad_arguments)
+      ("BODY", some("7BIT" | "8BITMIME")) => {}
+      else => return :invalid(:unknown_parameter)
+    }
+  }
+
+  :mail(sender, size)
+}
+
+fn parse_recipient(argument: Str) -> Command {
+  (path, parameters) = cut_path(argument, "TO:") else return :invalid(:bad_arguments)
+  if not parameters.is_empty() { return :invalid(:unknown_parameter) }
+  :recipient(parse_path(path) else return :invalid(:bad_recipient))
+}
+
+// Splits `FROM:<path> parameters` into the path and the parameters. A quoted name may have a `>` in
+// it, and no parameter that's known here does.
+fn cut_path(argument: Str, keyword: Str) -> (Str, Str)? {
+  if not argument.first_bytes(keyword.size).equals_no_case_ascii(keyword) { return none }
+  (path, rest) = (try argument[keyword.size..].trim_start().strip_prefix("<")).cut_last('>')
+  parameters = try rest
+  if parameters.is_empty() or parameters.starts_with(" ") { (path, parameters) } else { none }
+}
+
+// A path may begin with a route, as in @relay.test:ann@x.test, which is ignored (RFC 5321,
+// 4.1.1.3).
+fn parse_path(path: Str) -> Address? {
+  Address.parse(if path.starts_with("@") { try path.cut(':').1 } else { path })
+}

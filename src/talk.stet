@@ -1,9 +1,10 @@
 // Handles one connection: it reads each command, and sends the reply.
 import net
 import server/listener
-import ./address { HostName }
 import ./protocol
 import ./replies { Reply }
+import ./session { Session }
+import ./site { Site }
 
 const max_line_size = 4_096  // RFC 5321 asks for 512 bytes, and more for each extension.
 
@@ -13,28 +14,23 @@ pub const options: listener.Options = listener.Options {
   shutdown_timeout: 10s,
 }
 
-pub fn handle_connection(edit connection: listener.Connection, hostname: HostName) {
-  var is_greeted = false
-  connection.send("220 {hostname} LMTP ready\r\n")
+pub fn handle_connection(edit connection: listener.Connection, site: Site) {
+  var session = Session()
+  connection.send("220 {site.hostname} LMTP ready\r\n")
   loop {
     connection.mark_idle()  // A shutdown doesn't wait for a connection that is between commands.
-    match protocol.parse(connection.read_line(max_line_size)) {
-      :hello(_) => {
-        is_greeted = true
-        connection.send("250-{hostname}\r\n250-PIPELINING\r\n250 ENHANCEDSTATUSCODES\r\n")
-      }
-      :reset | :no_op => connection.send(Reply.ok.line())
-      :verify => connection.send(Reply.cannot_verify.line())
-      :invalid(reply) => connection.send(reply.line())
-      :quit => return connection.send(Reply.goodbye.line())
-      :unknown => {
-        connection.send(Reply.unknown_command.line())
-
-        // The client may be speaking another protocol, so its later lines mustn't run as commands.
-        if not is_greeted { return }
-      }
+    command = protocol.parse(connection.read_line(max_line_size))
+    match session.step(command, site) {
+      :reply(reply) => connection.send(reply.line())
+      :list_extensions => connection.send(extensions(site))
+      :close(reply) => return connection.send(reply.line())
     }
   }
+}
+
+fn extensions(site: Site) -> Text {
+  "250-{site.hostname}\r\n250-PIPELINING\r\n250-8BITMIME\r\n250-SIZE {site.max_message_bytes}\r\n"
+    + "250 ENHANCEDSTATUSCODES\r\n"
 }
 
 // The listener calls this whenever a connection ends, unless handle_connection returned normally.

@@ -1,0 +1,8 @@
+// What the operator has set up. It's read once, as the server starts.
+import ./address { HostName }
+import ./directory { Directory }
+
+// A message is held in memory while it's delivered.
+pub type MessageLimit = Int where 1 <= it <= 1 << 30
+
+pub data Site { hostname: HostName, max_message_bytes: MessageLimit, directory: Directory }
