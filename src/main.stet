@@ -1,7 +1,8 @@
-// lmtpd --listen HOST:PORT --config FILE
+// lmtpd --listen HOST:PORT --config FILE --mail DIR
 //
 // An LMTP server that puts mail into its owners' mailboxes. README.md describes the config.
 import cli
+import io
 import net
 import settings
 import system
@@ -17,6 +18,7 @@ import ./talk
 data Options is cli.Cli {
   listen: net.Address,                           // where the gateway connects
   config: cli.File,                              // the JSON file of owners and aliases
+  mail: cli.File,                                // the folder that has a Maildir for each owner
   hostname: HostName = "localhost",              // what this server calls itself
   max_message_bytes: MessageLimit = 52_428_800,  // the largest message that's accepted
 }
@@ -26,14 +28,19 @@ fn load_site(options: Options) -> Site {
     fail server_config.exit_error(2, "{options.config}: {e.address} {e.problem.words}")
   }
 
-  Site { hostname: options.hostname, max_message_bytes: options.max_message_bytes, directory }
+  Site {
+    hostname: options.hostname,
+    max_message_bytes: options.max_message_bytes,
+    directory,
+    mail_folder: options.mail.path(),
+  }
 }
 
 fn serve(listen: net.Address, site: Site) {
   has_listened = listener.serve(
     listen.host,
     listen.port,
-    talk.options,
+    talk.options(site),
     port => Console.line("listening on {listen.line_with_port(port)}"),
     connection => talk.handle_connection(edit connection, site),
     talk.send_goodbye,
@@ -45,5 +52,7 @@ fn serve(listen: net.Address, site: Site) {
 fn main() {
   system.private_file_modes()  // so that this machine's other users can't read the mail
   options = cli.read<Options>("lmtpd")
-  serve(options.listen, load_site(options))
+  site = load_site(options)
+  io.make_folders(site.mail_folder)
+  serve(options.listen, site)
 }

@@ -1,6 +1,10 @@
 // These tests run the real main on a simulated network, disk and clock.
-import server/scenarios { checkpoint, run_command, send_sigterm, wait, write_bytes }
-import ./scenes { arguments, codes, send }
+import tasks
+import server/scenarios {
+  checkpoint, close, power_loss, run_command, send_sigterm, set_disk_fault, start, wait,
+  write_bytes, write_file,
+}
+import ./scenes { arguments, codes, files_in, inbox, post, send, transaction }
 
 with scenarios
 
@@ -103,5 +107,125 @@ test "a declared size and the number of recipients are limited" {
       == "552 250"
     expect codes(send("a", "RCPT TO:<ann@x.test>\r\n".repeat(1_001)))
       == "250 ".repeat(1_000) + "452"
+  })
+}
+
+// ## Delivery
+
+const letter = "Subject: Hello\n\nSee you soon.\n"
+
+test "a message is stored with its trace headers, and without the added dots" {
+  with_server(() => {
+    expect post("Zed@y.test", ["Sales+eu@x.test"], "Subject: Hi\n\n..hidden\n")
+      == "250 2.0.0 <Sales+eu@x.test> Delivered"
+    expect inbox("ann") == [
+      """
+        Return-Path: <Zed@y.test>
+        Delivered-To: ann@x.test
+        X-Original-To: Sales+eu@x.test
+        Received: from gateway.test by mx.test with LMTP;
+        \tMon, 01 Mar 2027 09:00:00 +0000
+        Subject: Hi
+
+        .hidden
+
+        """,
+    ]
+    expect files_in("mail").size == 1
+  })
+}
+
+test "every accepted recipient gets a reply in order, and each owner gets one copy" {
+  with_server(() => {
+    recipients = ["sales@x.test", "nobody@x.test", "bob@x.test", "ann+a@x.test", "bob@x.test"]
+    expect post("", recipients, letter).lines() == [
+      "250 2.0.0 <sales@x.test> Delivered",
+      "250 2.0.0 <bob@x.test> Delivered",
+      "250 2.0.0 <ann+a@x.test> Delivered",
+      "250 2.0.0 <bob@x.test> Delivered",
+    ]
+    expect inbox("ann").size == 1
+    expect inbox("bob") is [message] and not message.contains("sales")
+  })
+}
+
+test "DATA needs a recipient, and the next message starts with none" {
+  with_server(() => {
+    expect codes(
+      send("a", "LHLO a\r\nDATA\r\nMAIL FROM:<>\r\nRCPT TO:<cy@x.test>\r\nDATA\r\nRSET\r\n")
+    ) == "220 250 503 250 550 503 250"
+    both = transaction("", ["ann@x.test"], letter) + transaction("", ["bob@x.test"], letter)
+    expect codes(send("a", both)) == "250 250 354 250 250 250 354 250"
+    expect inbox("ann").size == 1 and inbox("bob").size == 1
+  })
+}
+
+test "a message that's too large is refused once for each recipient" {
+  limit = ["--max-message-bytes", "10"]
+  scenarios.run(main, settings: arguments[..] + limit, files: [("config.json", owners)], () => {
+    expect codes(post("", ["ann@x.test", "sales@x.test", "bob@x.test"], letter)) == "552 552 552"
+    expect files_in("mail").is_empty()
+    expect codes(post("", ["ann@x.test"], "123456789\n")) == "250"
+  })
+}
+
+test "a message that's cut off isn't stored" {
+  with_server(() => {
+    unfinished = transaction("", ["ann@x.test"], letter).trim_suffix(".\r\n")
+    expect codes(send("a", "LHLO a\r\n{unfinished}")) == "220 250 250 250 354"
+    close("a")
+    wait(1m)
+    expect files_in("mail").is_empty()
+  })
+}
+
+test "a broken mailbox doesn't stop the others" {
+  with_server(() => {
+    write_file("mail/ann@x.test", "not a folder")
+    expect codes(post("", ["ann@x.test", "bob@x.test", "sales@x.test"], letter)) == "451 250 451"
+    expect inbox("bob").size == 1
+  })
+}
+
+test "a bad disk asks the gateway to try again, and leaves nothing behind" {
+  with_server(() => {
+    expect codes(post("", ["ann@x.test"], letter)) == "250"
+    set_disk_fault(each(:full, :error))
+    expect codes(post("", ["ann@x.test", "bob@x.test"], letter)) == "451 451"
+    expect files_in("mail").size == 1
+
+    set_disk_fault(:ok)
+    expect codes(post("", ["ann@x.test", "bob@x.test"], letter)) == "250 250"
+  })
+}
+
+test "a shutdown waits for a delivery that has begun" {
+  with_server(() => {
+    set_disk_fault(:slow(3s))
+    (replies, _) = tasks.all(
+      () => post("", ["ann@x.test"], letter),
+      () => {
+        wait(100ms)
+        send_sigterm()
+      },
+    )
+    expect codes(replies) == "250 421" and inbox("ann").size == 1
+  })
+}
+
+// This runs many times, with a crash, a power loss, a full disk or a failed sync at each step.
+test "whatever fails, confirmed mail is kept, and nobody sees half a message" {
+  with_server(() => {
+    replies = simulate(() => post("", ["ann@x.test", "bob@x.test", "sales@x.test"], letter))
+    expect codes(post("", ["bob@x.test"], "Later\n")) == "250"
+    power_loss()
+    start([])
+
+    expect inbox("bob").count(message => message.ends_with("Later\n")) == 1
+    for name in ["ann", "bob"] {
+      copies = inbox(name).filter(message => not message.ends_with("Later\n"))
+      expect copies.size <= 1 and copies.all(message => message.ends_with(letter))
+      if replies.contains("<{name}@x.test> Delivered") { expect copies.size == 1 }
+    }
   })
 }

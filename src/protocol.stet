@@ -6,6 +6,7 @@ pub type Command =
   | hello(client: HostName)
   | mail(sender: Address?, size: Int?)
   | recipient(Address)
+  | data
   | reset
   | no_op
   | verify
@@ -30,6 +31,7 @@ pub fn parse(line: [u8]) -> Command {
     "LHLO" => :hello(HostName.of(argument) else return :invalid(:bad_arguments))
     "MAIL" => parse_mail(argument)
     "RCPT" => parse_recipient(argument)
+    "DATA" => without_argument(:data, argument)
     "RSET" => without_argument(:reset, argument)
     "QUIT" => without_argument(:quit, argument)
     "NOOP" => :no_op

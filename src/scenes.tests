@@ -1,8 +1,9 @@
 // Helpers for the tests that run the real main on a simulated network, disk and clock.
-import server/scenarios { write_bytes }
+import server/scenarios { close, main_host, write_bytes, write_bytes_until }
 
-pub const arguments: [Str; 6] = [
-  "--listen", "127.0.0.1:8090", "--config", "config.json", "--hostname", "mx.test",
+pub const arguments: [Str; 8] = [
+  "--listen", "127.0.0.1:8090", "--config", "config.json", "--mail", "mail", "--hostname",
+  "mx.test",
 ]
 
 // Sends text on the named connection, which stays open, and returns what arrives within a second.
@@ -14,3 +15,33 @@ pub fn send(connection: Str, text: Str) -> Text {
 pub fn codes(replies: Str) -> Text {
   replies.lines().filter(line => line.get(3) == ' ').map(line => line.first_bytes(3)).join(" ")
 }
+
+// The commands that send a message, whose lines may end with LF alone.
+pub fn transaction(sender: Str, recipients: [Str], message: Str) -> Text {
+  "MAIL FROM:<{sender}>\r\n"
+    + recipients.map(address => "RCPT TO:<{address}>\r\n").join("")
+    + "DATA\r\n{message.replace("\n", "\r\n")}.\r\n"
+}
+
+// Sends one message on a new connection, and returns the replies to its final dot.
+pub fn post(sender: Str, recipients: [Str], message: Str, connection: Str = "gateway") -> Text {
+  commands = "LHLO gateway.test\r\n{transaction(sender, recipients, message)}QUIT\r\n"
+  replies = write_bytes_until(connection, commands, 2m, reply => reply.is_closed())
+  close(connection)
+  after_data = replies.bytes().utf8_lossy().lines().map(line => copy line)
+  start = after_data.find_where(line => line.starts_with("354 ")) else return ""
+  after_data[start + 1..].filter(line => not line.starts_with("221 ")).join("\n")
+}
+
+// The paths of the files below a folder.
+pub fn paths_in(folder: Str) -> List<Text> {
+  main_host().edit_disk(disk => disk.files.keys().filter(path => path.starts_with("{folder}/")))
+}
+
+// The contents of the files below a folder.
+pub fn files_in(folder: Str) -> List<Text> {
+  paths_in(folder).map(path => main_host().read_file(path) else panic("it was just listed"))
+}
+
+// The new messages of the owner at x.test who has this name.
+pub fn inbox(name: Str) -> List<Text> { files_in("mail/{name}@x.test/new") }

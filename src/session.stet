@@ -12,7 +12,7 @@ pub type Session { client: HostName? = none, envelope: Envelope? = none }
 pub fn Session.new() -> Session { Session {} }
 
 // What the connection has to do next.
-pub type Step = reply(Reply) | list_extensions | close(Reply)
+pub type Step = reply(Reply) | list_extensions | receive(Envelope) | close(Reply)
 
 spec fn Session.accepted(self) -> [Recipient] {
   if @envelope is some(envelope) { envelope.recipients } else { [] }
@@ -24,6 +24,8 @@ pub fn Session.step(edit self, command: Command, site: Site) -> Step {
     command is :recipient(address)
       and site.directory.resolve(address) is some(owner)
       and @accepted() == old @accepted() + [Recipient { address, owner }]
+  } else if result is :receive(envelope) {
+    envelope.recipients == old @accepted() and envelope.recipients.size > 0 and @accepted() == []
   } else if command is :hello(_) | :reset {
     @accepted() == []
   } else {
@@ -37,6 +39,7 @@ pub fn Session.step(edit self, command: Command, site: Site) -> Step {
     }
     :mail(sender, size) => :reply(@begin(sender, size, site))
     :recipient(address) => :reply(@add_recipient(address, site))
+    :data => @hand_over()
     :reset => {
       @envelope = none
       :reply(:ok)
@@ -65,4 +68,11 @@ fn Session.add_recipient(edit self, address: Address, site: Site) -> Reply {
   if envelope.recipients.size >= max_recipients { return :too_many_recipients }
   envelope.recipients.push(Recipient { address, owner })
   :recipient_ok
+}
+
+fn Session.hand_over(edit self) -> Step {
+  envelope = @envelope else return :reply(:mail_first)
+  if envelope.recipients.is_empty() { return :reply(:no_recipients) }
+  @envelope = none
+  :receive(envelope)
 }

@@ -1,8 +1,15 @@
 // What the operator has set up. It's read once, as the server starts.
 import ./address { HostName }
-import ./directory { Directory }
+import ./directory { Directory, OwnerName }
 
 // A message is held in memory while it's delivered.
 pub type MessageLimit = Int where 1 <= it <= 1 << 30
 
-pub data Site { hostname: HostName, max_message_bytes: MessageLimit, directory: Directory }
+pub data Site {
+  hostname: HostName,
+  max_message_bytes: MessageLimit,
+  directory: Directory,
+  mail_folder: Path,
+}
+
+pub fn Site.mailbox(self, owner: OwnerName) -> Path { "{@mail_folder}/{owner}" }

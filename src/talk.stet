@@ -1,6 +1,11 @@
 // Handles one connection: it reads each command, and sends the reply.
 import net
+import tasks
 import server/listener
+import ./delivery
+import ./envelope { Envelope }
+import ./incoming { Incoming }
+import ./outcomes { Receipt }
 import ./protocol
 import ./replies { Reply }
 import ./session { Session }
@@ -8,10 +13,16 @@ import ./site { Site }
 
 const max_line_size = 4_096  // RFC 5321 asks for 512 bytes, and more for each extension.
 
-pub const options: listener.Options = listener.Options {
-  idle_timeout: 5m,  // RFC 5321, 4.5.3.2.7
-  request_read_timeout: 10m,
-  shutdown_timeout: 10s,
+const max_delivery_time = 10m  // how long a gateway waits for the final replies
+
+pub fn options(site: Site) -> listener.Options {
+  listener.Options {
+    idle_timeout: 5m,  // RFC 5321, 4.5.3.2.7
+    request_read_timeout: 10m,
+    shutdown_timeout: 10s,
+    files_per_connection: 3 * delivery.max_copies_at_once,  // A move opens a file and two folders.
+    memory_per_connection: 2 * site.max_message_bytes + (2 << 20),  // A list doubles as it grows.
+  }
 }
 
 pub fn handle_connection(edit connection: listener.Connection, site: Site) {
@@ -23,6 +34,7 @@ pub fn handle_connection(edit connection: listener.Connection, site: Site) {
     match session.step(command, site) {
       :reply(reply) => connection.send(reply.line())
       :list_extensions => connection.send(extensions(site))
+      :receive(envelope) => receive(edit connection, site, envelope)
       :close(reply) => return connection.send(reply.line())
     }
   }
@@ -31,6 +43,32 @@ pub fn handle_connection(edit connection: listener.Connection, site: Site) {
 fn extensions(site: Site) -> Text {
   "250-{site.hostname}\r\n250-PIPELINING\r\n250-8BITMIME\r\n250-SIZE {site.max_message_bytes}\r\n"
     + "250 ENHANCEDSTATUSCODES\r\n"
+}
+
+fn receive(edit connection: listener.Connection, site: Site, envelope: Envelope) {
+  connection.send("354 Send the message, and then a line with just a dot\r\n")
+  message = read_message(edit connection, site.max_message_bytes)
+
+  // A shutdown waits for this, since the gateway would send a copy again if it had no reply.
+  tasks.uncanceled(max_delivery_time, () => {
+    receipts = match message {
+      some(content) => delivery.deliver(site, envelope, content)
+      none => envelope.recipients.map(it => Receipt { owner: it.owner, outcome: :too_large })
+    }
+
+    connection.send(outcomes.final_replies(envelope.recipients, receipts).join(""))
+    connection.flush()
+  })
+}
+
+// Returns none if the message is over the limit.
+fn read_message(edit connection: listener.Connection, max_size: Size) -> List<u8>? {
+  var incoming = Incoming(max_size)
+  loop {
+    connection.skip(incoming.add(connection.buffered()))
+    if incoming.has_ended() { return incoming.finish() }
+    connection.fill_buffer()
+  }
 }
 
 // The listener calls this whenever a connection ends, unless handle_connection returned normally.
