@@ -3,4 +3,4 @@ import json { Json }
 
 pub data Config is Json { owners: List<OwnerConfig>, aliases: Map<Text, Text> = Map() }
 
-pub data OwnerConfig is Json { address: Text }
+pub data OwnerConfig is Json { address: Text, quota_bytes: Size? = none }

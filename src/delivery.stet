@@ -1,13 +1,19 @@
 // Puts a message in its recipients' mailboxes.
+import io
 import tasks
 import time
+import server/slots
+import ./directory { Owner }
 import ./envelope { Envelope, Recipient }
 import ./maildir
 import ./outcomes { Outcome, Receipt }
+import ./quota
 import ./site { Site }
 
 // How many of a message's copies are written at once, so that their syncs overlap.
 pub const max_copies_at_once = 8
+
+const max_wait_for_mailbox = 30s
 
 // Returns a receipt for each owner. Whatever happens to one copy, the others are still tried.
 pub fn deliver(site: Site, envelope: Envelope, message: [u8]) -> List<Receipt> {
@@ -18,12 +24,36 @@ pub fn deliver(site: Site, envelope: Envelope, message: [u8]) -> List<Receipt> {
 }
 
 fn deliver_copy(site: Site, envelope: Envelope, recipient: Recipient, message: [u8]) -> Outcome {
+  owner = site.directory.owner(recipient.owner)
   head = trace_headers(site, envelope, recipient, Clock.now())
-  maildir.publish(maildir.stage(site.mailbox(recipient.owner), head, message)) catch e {
-    Log.line("can't deliver to {recipient.owner}: {e}")
+  outcome = in_turn(
+    owner,
+    () => store_if_it_fits(site.mailbox(owner.name), owner.quota, head, message),
+  ) catch e {
+    Log.line("can't deliver to {owner.name}: {e}")
     return :not_saved
   }
 
+  outcome else {
+    Log.line("can't deliver to {owner.name}: the mailbox stayed busy")
+    return :not_saved
+  }
+}
+
+// Deliveries to a mailbox with a quota take turns, or two could both count on the same free space.
+// Returns none if the turn didn't come in time.
+fn in_turn(owner: Owner, store: fn() -> Outcome fails io.Error) -> Outcome? {
+  if owner.quota is none { return store() }
+  slots.run_when_free("mailbox {owner.name}", () => 1, max_wait_for_mailbox, store)
+}
+
+fn store_if_it_fits(mailbox: Path, limit: Size?, head: [u8], message: [u8]) -> Outcome {
+  if limit is some(bytes) {
+    used = maildir.used_bytes(mailbox)
+    if quota.refusal(bytes, used, head.size + message.size) is some(outcome) { return outcome }
+  }
+
+  maildir.publish(maildir.stage(mailbox, head, message))
   :stored
 }
 

@@ -6,7 +6,7 @@ import ./config { Config, OwnerConfig }
 // An owner's own address, in lower case. It also names their mailbox's folder.
 pub type OwnerName = distinct Text
 
-pub data Owner { name: OwnerName }
+pub data Owner { name: OwnerName, quota: Size? }
 
 pub type Directory {
   owners: Map<OwnerName, Owner>,
@@ -61,7 +61,7 @@ fn read_owner(entry: OwnerConfig) -> Owner {
     fail Mistake { address: entry.address, problem: :unfit_for_owner }
   }
 
-  Owner { name: OwnerName(key) }
+  Owner { name: OwnerName(key), quota: entry.quota_bytes }
 }
 
 // Follows a chain of aliases to its owner. One that's longer than the list of aliases is a circle.

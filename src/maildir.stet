@@ -45,3 +45,49 @@ fn discard(file: Path) {
     if e.reason is not :missing { Log.line("can't remove an unfinished message: {e}") }
   }
 }
+
+// The size of all the messages in a Maildir and in its subfolders, such as .Sent. It's measured
+// each time, since mail readers add and remove messages without telling this server.
+pub fn used_bytes(folder: Path) -> i128 fails io.Error {
+  claim if succeeds { result >= 0 }
+
+  var total = message_bytes(folder)
+  for name in names_in(folder) {
+    if name.starts_with(".") { total += message_bytes("{folder}/{name}") }
+  }
+
+  total
+}
+
+fn message_bytes(folder: Path) -> i128 fails io.Error {
+  var total: i128 = 0
+
+  // In this order, a message that a reader moves meanwhile may be counted twice, but isn't missed.
+  for part in ["new", "cur"] {
+    for name in names_in("{folder}/{part}") {
+      total += size_in_name(name) else size_on_disk("{folder}/{part}/{name}")
+    }
+  }
+
+  total
+}
+
+fn size_in_name(name: Str) -> Size? {
+  fields = try name.cut(':').0.cut_text(",S=").1
+  Size.of(try fields.cut(',').0.parse_digits(10))
+}
+
+// A file that a reader has just removed takes no space.
+fn size_on_disk(file: Path) -> Size fails io.Error { Size(io.stat(file)?.size else 0) }
+
+// A folder that isn't there has nothing in it, and nor does a reader's own file, such as
+// .customflags.
+fn names_in(folder: Path) -> List<Text> fails io.Error {
+  io.list_names(folder) catch e {
+    if e.reason is not (:missing | :not_folder) { fail e }
+    []
+  }
+}
+
+expect size_in_name(each("1.a.b,S=120", "1.a.b,S=120,W=124:2,S", "1.a.b,S=120:2,")) == 120
+expect size_in_name(each("1.a.b", "1.a.b:2,S", "1.a.b,S=", "1.a.b,S=-1")) is none

@@ -1,19 +1,23 @@
 // These tests run the real main on a simulated network, disk and clock.
 import tasks
 import server/scenarios {
-  checkpoint, close, power_loss, run_command, send_sigterm, set_disk_fault, start, wait,
-  write_bytes, write_file,
+  checkpoint, close, power_loss, remove_file, run_command, send_sigterm, set_disk_fault, start,
+  wait, write_bytes, write_file,
 }
-import ./scenes { arguments, codes, files_in, inbox, post, send, transaction }
+import ./scenes { arguments, codes, files_in, inbox, paths_in, post, send, transaction }
 
 with scenarios
 
-const owners = """
-  \{
-    "owners": [\{"address": "ann@x.test"}, \{"address": "bob@x.test"}],
-    "aliases": \{"sales@x.test": "ann@x.test"}
+const owners = `
+  {
+    "owners": [
+      {"address": "ann@x.test"},
+      {"address": "bob@x.test"},
+      {"address": "kim@x.test", "quota_bytes": 1000}
+    ],
+    "aliases": {"sales@x.test": "ann@x.test"}
   }
-  """
+  `
 
 fn with_server(scenario: fn()) {
   scenarios.run(main, settings: arguments, files: [("config.json", owners)], scenario)
@@ -227,5 +231,72 @@ test "whatever fails, confirmed mail is kept, and nobody sees half a message" {
       expect copies.size <= 1 and copies.all(message => message.ends_with(letter))
       if replies.contains("<{name}@x.test> Delivered") { expect copies.size == 1 }
     }
+  })
+}
+
+// ## Quotas
+
+// A message that takes `size` bytes in Kim's mailbox, with 150 of trace headers.
+fn message_of(size: Int) -> Text { "x".repeat(size - 151) + "\n" }
+
+fn post_to_kim(size: Int, connection: Str = "gateway") -> Text {
+  codes(post("", ["kim@x.test"], message_of(size), connection))
+}
+
+test "a mailbox can be filled to the last byte, and no further" {
+  with_server(() => {
+    expect post_to_kim(1_001) == "552"
+    expect post_to_kim(600) == "250"
+    expect post_to_kim(401) == "452"
+    expect post_to_kim(400) == "250"
+    expect inbox("kim").sum(message => message.size) == 1_000
+  })
+}
+
+test "a full mailbox doesn't stop the others, and takes mail again once there's room" {
+  with_server(() => {
+    expect post_to_kim(1_000) == "250"
+    expect post("", ["ann@x.test", "kim@x.test", "bob@x.test", "kim+a@x.test"], letter).lines() == [
+      "250 2.0.0 <ann@x.test> Delivered",
+      "452 4.2.2 <kim@x.test> Mailbox is full",
+      "250 2.0.0 <bob@x.test> Delivered",
+      "452 4.2.2 <kim+a@x.test> Mailbox is full",
+    ]
+    expect inbox("ann").size == 1 and inbox("bob").size == 1 and inbox("kim").size == 1
+
+    for path in paths_in("mail/kim@x.test/new") { remove_file(path) }
+    expect post_to_kim(1_000) == "250"
+  })
+}
+
+test "two addresses of one owner are charged once" {
+  with_server(() => {
+    expect codes(post("", ["kim@x.test", "kim+a@x.test"], message_of(1_000))) == "250 250"
+  })
+}
+
+test "mail that was read or filed counts, and a reader's other files don't" {
+  with_server(() => {
+    write_file("mail/kim@x.test/cur/1.a.b:2,S", "x".repeat(100))
+    write_file("mail/kim@x.test/.Sent/cur/2.a.b,S=200:2,S", "x".repeat(200))
+    for name in ["index", ".flags", "tmp/3.a.b"] { write_file("mail/kim@x.test/{name}", letter) }
+    expect post_to_kim(701) == "452"
+    expect post_to_kim(700) == "250"
+  })
+}
+
+test "messages that arrive at once can't share the same free space" {
+  with_server(() => {
+    replies = simulate(only: [], () => tasks.map_index(4, i => post_to_kim(400, "gateway-{i}")))
+    expect replies.sorted() == ["250", "250", "452", "452"]
+    expect inbox("kim").size == 2
+  })
+}
+
+test "whatever fails, retries don't take a mailbox over its quota" {
+  with_server(() => {
+    simulate(() => { _ = tasks.map_index(2, i => post_to_kim(600, "gateway-{i}")) })
+    _ = post_to_kim(600)
+    expect inbox("kim").size == 1
   })
 }

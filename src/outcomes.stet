@@ -4,10 +4,12 @@ import ./directory { OwnerName }
 import ./envelope { Recipient }
 import ./replies { Reply }
 
-pub table Outcome | reply: Reply {
-  stored          | :delivered
-  not_saved       | :not_saved
-  too_large       | :message_too_large
+pub table Outcome   | reply: Reply {
+  stored            | :delivered
+  mailbox_full      | :mailbox_full
+  larger_than_quota | :larger_than_quota
+  not_saved         | :not_saved
+  too_large         | :message_too_large
 }
 
 // What became of one owner's copy.

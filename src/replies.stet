@@ -12,6 +12,7 @@ pub table Reply       | code: Int | status: Str | words: Str {
   shutting_down       | 421       | "4.3.2"     | "Shutting down, try again later"
   timed_out           | 421       | "4.4.2"     | "Timed out"
   not_saved           | 451       | "4.3.0"     | "Can't save the message, try again later"
+  mailbox_full        | 452       | "4.2.2"     | "Mailbox is full"
   too_many_recipients | 452       | "4.5.3"     | "Too many recipients"
   unknown_command     | 500       | "5.5.2"     | "Unknown command"
   line_too_long       | 500       | "5.5.2"     | "Line too long"
@@ -25,6 +26,7 @@ pub table Reply       | code: Int | status: Str | words: Str {
   no_recipients       | 503       | "5.5.1"     | "No valid recipients"
   already_begun       | 503       | "5.5.1"     | "A message has already been begun"
   no_such_user        | 550       | "5.1.1"     | "No such user here"
+  larger_than_quota   | 552       | "5.2.3"     | "Message is larger than the mailbox"
   message_too_large   | 552       | "5.3.4"     | "Message is too large"
   unknown_parameter   | 555       | "5.5.4"     | "Unknown parameter"
 }
