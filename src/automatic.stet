@@ -1,0 +1,93 @@
+// Tells mail that a person wrote from mail that a program sent (RFC 3834, RFC 5230). When in doubt,
+// it's automatic, since a missing away notice does less harm than a mail loop.
+import extra/mime
+import ./address { Address }
+
+// Reading a header takes many times its size in memory, and no person's is this large.
+const max_header_size = 256 << 10
+
+const robot_names: [Str; 10] = [
+  "mailer-daemon", "postmaster", "listserv", "majordomo", "bounce", "bounces", "noreply",
+  "no-reply", "donotreply", "do-not-reply",
+]
+
+// A message that a person wrote. Only `personal_mail` can make one.
+pub type PersonalMail {
+  pub readonly sender: Address,
+  pub readonly addressees: List<Address>,  // those that its header names
+  pub readonly message_id: Text?,
+}
+  claim not is_robot(@sender)
+
+// Returns none if the message is automatic.
+pub fn personal_mail(sender: Address?, message: [u8]) -> PersonalMail? {
+  // A bounce has no sender.
+  claim if result is some(mail) { sender == mail.sender }
+
+  from = try sender
+  headers = try read_headers(message)
+  if is_robot(from) or is_marked_automatic(headers) { return none }
+  if addresses_in(headers, ["From"]).any(author => is_robot(author)) { return none }
+
+  PersonalMail {
+    sender: from,
+    addressees: addresses_in(headers, ["To", "Cc", "Bcc", "Resent-To", "Resent-Cc", "Resent-Bcc"]),
+    message_id: mime.parse_message_ids(headers.get("Message-ID") else []).first(),
+  }
+}
+
+// Returns none unless the whole header can be read, since a mark may be in the part that can't.
+fn read_headers(message: [u8]) -> mime.Headers? {
+  end = if message.find_bytes("\n\n") is some(at) { at + 1 } else { message.size }
+  if end > max_header_size { return none }
+  headers = mime.Headers.parse(message[..min(end + 1, message.size)])
+  if headers.raw.size >= end { headers } else { none }
+}
+
+fn is_robot(sender: Address) -> Bool {
+  name = sender.local.cut('+').0.replace("_", "-")
+  sender.domain.is_empty()
+    or robot_names.any(
+      robot => name == robot or name.starts_with("{robot}-") or name.ends_with("-{robot}")
+    )
+    or name.starts_with("owner-")
+    or name.ends_with("-owner")
+    or name.ends_with("-request")
+}
+
+fn is_marked_automatic(headers: mime.Headers) -> Bool {
+  headers.content_type() == "multipart/report"
+    or headers.fields()
+      .any(field => is_mark(field.name.lower_ascii(), keywords(field.unfolded_value())))
+}
+
+fn is_mark(name: Str, words: [Text]) -> Bool {
+  match name {
+    "auto-submitted" => words != ["no"]
+    "precedence" | "x-precedence" =>
+      words.any(word => word is "bulk" | "list" | "junk" | "auto_reply")
+    "x-auto-response-suppress" => words.any(word => word is "all" | "oof" | "autoreply")
+    "x-spam-flag" => words.has("yes")
+    "x-autoreply" | "x-autorespond" | "x-failed-recipients" | "mailing-list" => true
+    else => name.starts_with("list-")
+  }
+}
+
+// The words of a header's value in lower case, without its comments, which may be nested.
+fn keywords(value: [u8]) -> List<Text> {
+  var plain = List<u8>(), depth = 0
+  for byte in value.lower_ascii() {
+    if byte == '(' { depth += 1 }
+    plain.push(if depth > 0 or byte is ',' | ';' { ' ' } else { byte })
+    if byte == ')' and depth > 0 { depth -= 1 }
+  }
+
+  plain.words().map(word => word.utf8_lossy())
+}
+
+fn addresses_in(headers: mime.Headers, names: [Str]) -> List<Address> {
+  names
+    .flat_map(name => headers.get_all(name))
+    .flat_map(value => mime.parse_mailboxes_lossy(value))
+    .filter_map(mailbox => Address.parse(mailbox.address))
+}

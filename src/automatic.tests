@@ -1,0 +1,69 @@
+fn is_personal(sender: Str, header: Str = "Subject: Hi") -> Bool {
+  personal_mail(Address.parse(sender), "To: ann@x.test\n{header}\n\nHello\n") is not none
+}
+
+test "bounces and robots' addresses are automatic" {
+  expect not is_personal(each("", "root", "MAILER-DAEMON@y.test", `"mailer-daemon"@y.test`))
+  name = each(
+    "no_reply",
+    "noreply+1",
+    "shop-noreply",
+    "owner-cats",
+    "cats-request",
+    "cats-bounces+a=x.test",
+    "bounce-123",
+  )
+  expect not is_personal("{name}@y.test")
+  expect not is_personal("a1b2@y.test", "From: Shop <{name}@y.test>")
+}
+
+expect is_personal(each("zed@y.test", "bouncer@y.test", "downer@y.test", "+15550100@y.test"))
+
+test "a header can mark a message as automatic" {
+  header = each(
+    "Auto-Submitted: auto-replied",
+    "AUTO-SUBMITTED:\n\tAuto-Generated (no)",
+    "Auto-Submitted : auto-notified; owner-email=a",
+    "Auto-Submitted:",
+    "Auto-Submitted: no\nAuto-Submitted: auto-replied",
+    "Precedence: Bulk",
+    "Precedence: (from a list) list",
+    "List-Id: <cats.y.test>",
+    "List-Unsubscribe: <mailto:a@y.test>",
+    "X-Auto-Response-Suppress: DR,OOF",
+    "X-Autoreply: yes",
+    "X-Spam-Flag: YES",
+    "Content-Type: Multipart/Report; report-type=delivery-status",
+  )
+  expect not is_personal("zed@y.test", header)
+}
+
+test "headers that only look like marks don't count, and nor does the body" {
+  header = each(
+    "Auto-Submitted: No (a (real) person)",
+    "Precedence: first-class",
+    "X-Auto-Response-Suppress: DR, RN",
+    "X-Spam-Flag: NO",
+    "Subject: Auto-Submitted: auto-replied",
+    "Subject: Hi\n\nAuto-Submitted: auto-replied",
+  )
+  expect is_personal("zed@y.test", header)
+}
+
+test "a header that can't all be read is taken to be automatic" {
+  expect not is_personal("zed@y.test", "stray line\nPrecedence: bulk\nanother stray line")
+  expect not is_personal("zed@y.test", "X-Filler: {"x".repeat(max_header_size)}")
+}
+
+test "a mark is found whatever comes before it" (before: Text) {
+  if not "\n{before}\n".contains("\n\n") {
+    expect not is_personal("zed@y.test", "{before}\nAuto-Submitted: auto-replied")
+  }
+}
+
+test "the addressees and the message's id are read" {
+  header = "To: Ann <a@x.test>,\n Team: b@x.test;\nCc: c@x.test\nMessage-Id: <1@y.test>\n"
+  mail = personal_mail(Address.parse("zed@y.test"), header) else panic("it's personal")
+  expect mail.addressees.map(it => it.key()) == ["a@x.test", "b@x.test", "c@x.test"]
+  expect mail.message_id == "1@y.test"
+}
