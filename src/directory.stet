@@ -1,12 +1,13 @@
 // Who has a mailbox here, and which addresses lead to it.
 import smtp
 import ./address { Address }
+import ./away { Away }
 import ./config { Config, OwnerConfig }
 
 // An owner's own address, in lower case. It also names their mailbox's folder.
 pub type OwnerName = distinct Text
 
-pub data Owner { name: OwnerName, quota: Size? }
+pub data Owner { name: OwnerName, address: smtp.Address, quota: Size?, away: Away? }
 
 pub type Directory {
   owners: Map<OwnerName, Owner>,
@@ -20,6 +21,7 @@ pub table Problem | words: Str {
   not_an_address  | "isn't an address"
   unfit_for_owner | "can't name a mailbox"
   listed_twice    | "is listed twice"
+  never_away      | "is away until a time that isn't after the start"
   leads_nowhere   | "is an alias that leads to no owner"
   goes_in_circles | "is an alias that leads round in a circle"
 }
@@ -57,11 +59,14 @@ fn read_address(text: Str) -> Address {
 
 fn read_owner(entry: OwnerConfig) -> Owner {
   key = read_address(entry.address).key()
-  if smtp.Address.parse(key) is none or key.has('/') or key.starts_with(".") {
-    fail Mistake { address: entry.address, problem: :unfit_for_owner }
+  unfit = Mistake { address: entry.address, problem: :unfit_for_owner }
+  address = smtp.Address.parse(key) else fail unfit
+  if key.has('/') or key.starts_with(".") { fail unfit }
+  if entry.away is some(away) and away.ends_before_it_begins() {
+    fail Mistake { address: entry.address, problem: :never_away }
   }
 
-  Owner { name: OwnerName(key), quota: entry.quota_bytes }
+  Owner { name: OwnerName(key), address, quota: entry.quota_bytes, away: entry.away }
 }
 
 // Follows a chain of aliases to its owner. One that's longer than the list of aliases is a circle.

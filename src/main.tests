@@ -25,10 +25,18 @@ fn with_server(scenario: fn()) {
 
 // ## Starting
 
+fn with_away(fields: Str) -> Text {
+  `{"owners": [{"address": "a@x.test", "away": {"text": "", ` + fields + "}}]}"
+}
+
 test "a bad config stops the server, which says why" {
   (text, reason) = each(
     (`{"owners": [], "aliases": {"a@x.test": "b@x.test"}}`, "leads to no owner"),
     (`{"owners": [], "alias": {}}`, "alias"),
+    (`{"owners": [{"address": "a@x.test", "quota_bytes": -1}]}`, "quota_bytes"),
+    (with_away(`"quiet_days": 0`), "quiet_days"),
+    (with_away(`"subject": "a\nBcc: b"`), "must be one line"),
+    (with_away(`"from": "2027-02-01T00:00:00Z", "until": "2027-01-01T00:00:00Z"`), "is away until"),
   )
   scenarios.run(main, autostart: false, files: [("config.json", text)], () => {
     outcome = run_command(arguments.join(" "))
