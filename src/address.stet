@@ -56,6 +56,20 @@ pub fn Address.key(self) -> Text { joined(@local, @domain) }
 // The key without a tag, so ann+shop@example.org gives ann@example.org.
 pub fn Address.untagged_key(self) -> Text { joined(untagged(@local), @domain) }
 
+// The key without a tag, and without the signature that some servers put in a sender's address,
+// which changes from day to day. That's BATV's prvs=SIGNATURE=ann, or a forwarder's
+// SRS0=SIGNATURE=DAY=example.org=ann.
+pub fn Address.unsigned_key(self) -> Text {
+  parts = @local.split('=').list()
+  local = match parts {
+    ["prvs" | "msprvs1", _, _, ..] => parts[2..].join("=")
+    ["srs0", _, _, _, ..] => parts[3..].join("=")
+    else => copy @local
+  }
+
+  joined(untagged(local), @domain)
+}
+
 // A name that begins with a plus sign, as a phone number does, isn't a tag.
 fn untagged(local: Str) -> Str {
   (name, _) = local.cut('+')

@@ -15,6 +15,10 @@ expect parsed(each("Ann+shop@x.test", "ann+@x.test", "ann+a+b@x.test")).untagged
 
 expect parsed("+15550100@x.test").untagged_key() == "+15550100@x.test"
 
+expect parsed(each("ann@x.test", "prvs=1234=Ann+a@x.test")).unsigned_key() == "ann@x.test"
+expect parsed("SRS0=a+b=XY=y.test=zed@x.test").unsigned_key() == "y.test=zed@x.test"
+expect parsed("prvs=ann@x.test").unsigned_key() == "prvs=ann@x.test"
+
 test "what isn't an address is refused" {
   expect Address.parse(each("", "@x.test", "ann@", "ann@.", "a@b@x.test", "a b@x.test")) is none
   expect Address.parse(each(`""@x.test`, `"ann@x.test`, `"a"b@x.test`, "zoë@x.test")) is none

@@ -1,4 +1,4 @@
-// lmtpd --listen HOST:PORT --config FILE --mail DIR
+// lmtpd --listen HOST:PORT --config FILE --mail DIR --outbox DIR --data DIR
 //
 // An LMTP server that puts mail into its owners' mailboxes. README.md describes the config.
 import cli
@@ -9,9 +9,11 @@ import system
 import tasks
 import server/config as server_config
 import server/listener
+import server/saved_state
 import ./address { HostName }
 import ./config { Config }
 import ./directory { Directory, Mistake }
+import ./history { database }
 import ./site { MessageLimit, Site }
 import ./talk
 
@@ -19,6 +21,8 @@ data Options is cli.Cli {
   listen: net.Address,                           // where the gateway connects
   config: cli.File,                              // the JSON file of owners and aliases
   mail: cli.File,                                // the folder that has a Maildir for each owner
+  outbox: cli.File,                              // the Maildir that away notices are written to
+  data: cli.File,                                // the folder that records who has had a notice
   hostname: HostName = "localhost",              // what this server calls itself
   max_message_bytes: MessageLimit = 52_428_800,  // the largest message that's accepted
 }
@@ -33,6 +37,7 @@ fn load_site(options: Options) -> Site {
     max_message_bytes: options.max_message_bytes,
     directory,
     mail_folder: options.mail.path(),
+    outbox: options.outbox.path(),
   }
 }
 
@@ -48,11 +53,15 @@ fn serve(listen: net.Address, site: Site) {
   if not has_listened { tasks.quit(1) }
 }
 
-// The exit code is 2 for a bad option or config, and 1 for any other failure.
+// The exit code is 2 for a bad option or config, 3 if the data is in use, 4 if it's damaged, and 1
+// for any other failure.
 fn main() {
   system.private_file_modes()  // so that this machine's other users can't read the mail
   options = cli.read<Options>("lmtpd")
   site = load_site(options)
   io.make_folders(site.mail_folder)
-  serve(options.listen, site)
+  io.make_folders(site.outbox)
+  with saved_state.Store = database.open_in(options.data.path()) {
+    database.upkeep().run(() => serve(options.listen, site))
+  }
 }

@@ -1,9 +1,13 @@
 // Helpers for the tests that run the real main on a simulated network, disk and clock.
 import server/scenarios { close, main_host, write_bytes, write_bytes_until }
 
-pub const arguments: [Str; 8] = [
-  "--listen", "127.0.0.1:8090", "--config", "config.json", "--mail", "mail", "--hostname",
-  "mx.test",
+pub const arguments: [Str; 6] = [
+  "--listen=127.0.0.1:8090",
+  "--config=config.json",
+  "--mail=mail",
+  "--outbox=outbox",
+  "--data=data",
+  "--hostname=mx.test",
 ]
 
 // Sends text on the named connection, which stays open, and returns what arrives within a second.

@@ -10,6 +10,7 @@ pub data Site {
   max_message_bytes: MessageLimit,
   directory: Directory,
   mail_folder: Path,
+  outbox: Path,
 }
 
 pub fn Site.mailbox(self, owner: OwnerName) -> Path { "{@mail_folder}/{owner}" }

@@ -5,6 +5,7 @@ import server/listener
 import ./delivery
 import ./envelope { Envelope }
 import ./incoming { Incoming }
+import ./notices
 import ./outcomes { Receipt }
 import ./protocol
 import ./replies { Reply }
@@ -58,6 +59,9 @@ fn receive(edit connection: listener.Connection, site: Site, envelope: Envelope)
 
     connection.send(outcomes.final_replies(envelope.recipients, receipts).join(""))
     connection.flush()
+
+    // Notices come after the replies, so that a slow outbox doesn't hold those up.
+    if message is some(content) { notices.answer(site, envelope.sender, content, receipts) }
   })
 }
 

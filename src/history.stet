@@ -1,0 +1,52 @@
+// Who has been sent whose away notice, and when. It's saved, so a quiet period outlasts a restart.
+import server/saved_state
+import server/store
+import ./away { QuietDays }
+
+const day = 24h
+
+// Each owner has a share, so that forged senders who write to one can't silence the others.
+const max_senders_per_owner = 100_000
+
+// An owner's name, and a sender's key.
+pub type Pair = (Text, Text)
+
+data LastNotice { sent: Moment }
+
+pub type History { notices: store.Table<Pair, LastNotice> = store.Table() }
+
+pub History is store.Tables
+
+pub History is saved_state.Stored {
+  // The table is private, and the claims below cover every edit to it.
+  fn rules(_before: History, _after: History, edit _tx: saved_state.Tx) {}
+}
+
+pub const database = saved_state.Database<History>.new()
+
+pub fn History.last_sent(self, pair: Pair) -> Moment? { @notices.get(pair)?.sent }
+
+// A clock that has been set back makes the quiet period longer, and never shorter.
+pub fn History.is_due(self, pair: Pair, now: Moment, quiet_days: QuietDays) -> Bool {
+  match @last_sent(pair) {
+    some(sent) => now - sent >= day * quiet_days
+    none => @notices.count_under(pair.0) < max_senders_per_owner
+  }
+}
+
+// Starts a quiet period if a notice is due, and returns whether it was.
+pub fn History.record(edit self, pair: Pair, now: Moment, quiet_days: QuietDays) -> Bool {
+  // A sender who has had a notice gets another exactly when the quiet period has passed.
+  claim if (old self).last_sent(pair) is some(sent) {
+    result == (now.ms() - sent.ms() >= quiet_days * 86_400_000)
+  }
+
+  claim if result { @last_sent(pair) == now } else { identical(self, old self) }
+  claim every other: Pair {
+    other == pair or @last_sent(other) == (old self).last_sent(other)
+  }
+
+  if not @is_due(pair, now, quiet_days) { return false }
+  @notices.put(pair, LastNotice { sent: now })
+  true
+}

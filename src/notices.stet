@@ -1,0 +1,53 @@
+// Decides which of a message's owners owe its sender an away notice, and puts those in the outbox.
+import codec
+import tasks
+import server/rules
+import ./address { Address }
+import ./automatic { PersonalMail }
+import ./away { Away }
+import ./delivery
+import ./directory { Directory, Owner }
+import ./history { database }
+import ./maildir
+import ./outcomes { Receipt }
+import ./site { Site }
+
+// A notice that fails is logged, and changes nothing about the delivery.
+pub fn answer(site: Site, sender: Address?, message: [u8], receipts: [Receipt]) {
+  now = Clock.now()
+  absent = receipts
+    .filter(receipt => receipt.outcome is :stored)
+    .map(receipt => site.directory.owner(receipt.owner))
+    .filter(owner => owner.away is some(away) and away.covers(now))
+  if absent.is_empty() { return }
+
+  mail = automatic.personal_mail(sender, message) else return
+  addressed = Set.of(mail.addressees.filter_map(address => site.directory.resolve(address)))
+  from = sender_key(site.directory, mail.sender)
+  _ = tasks.map(absent, max_tasks: delivery.max_copies_at_once, owner => {
+    // Mail whose header doesn't name the owner came through a list, or is a blind copy.
+    if owner.away is some(away) and addressed.has(owner.name) and from != Text(owner.name) {
+      send_if_due(site.outbox, owner, away, mail, from) catch e {
+        Log.line("can't write {owner.name}'s away notice: {e}")
+      }
+    }
+  })
+}
+
+// One key for all the addresses that are known to be one sender's.
+fn sender_key(directory: Directory, sender: Address) -> Text {
+  if directory.resolve(sender) is some(owner) { Text(owner) } else { sender.unsigned_key() }
+}
+
+fn send_if_due(outbox: Path, owner: Owner, away: Away, mail: PersonalMail, from: Str) {
+  pair: history.Pair = (Text(owner.name), copy from)
+  if not database.state().is_due(pair, Clock.now(), away.quiet_days) { return }
+
+  // The notice is written before it's recorded, so a full outbox doesn't start a quiet period. It's
+  // published last, so a crash can lose it but can't repeat it.
+  text = away.notice(owner.address, mail, Clock.now(), codec.hex(Random.bytes(16))) else return
+  draft = maildir.stage(outbox, text, [])
+  is_due =
+    database.change(rules.no_caller(), (state, tx) => state.record(pair, tx.now, away.quiet_days))
+  if is_due { maildir.publish(draft) }
+}

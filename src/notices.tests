@@ -1,0 +1,156 @@
+import tasks
+import server/scenarios {
+  day, kill, move_clock, power_loss, remove_file, send_sigterm, start, write_file,
+}
+import ./main
+import ./scenes { arguments, codes, files_in, inbox, post }
+
+with scenarios
+
+// A scene begins on 1 March 2027.
+const owners = `
+  {
+    "owners": [
+      {"address": "ann@x.test", "away": {"text": "Ann is away."}},
+      {"address": "bob@x.test", "away": {"text": "Bob is away.", "quiet_days": 1,
+        "from": "2027-03-10T00:00:00+01:00", "until": "2027-03-20T00:00:00+01:00"}},
+      {"address": "kim@x.test", "away": {"text": "Kim is away."}, "quota_bytes": 400},
+      {"address": "lee@x.test"}
+    ],
+    "aliases": {"sales@x.test": "ann@x.test", "boss@x.test": "lee@x.test"}
+  }
+  `
+
+fn with_server(scenario: fn()) {
+  scenarios.run(main.main, settings: arguments, files: [("config.json", owners)], scenario)
+}
+
+fn outbox() -> List<Text> { files_in("outbox/new") }
+
+fn letter_to(recipients: [Str]) -> Text { "To: {recipients.join(", ")}\n\nHello\n" }
+
+// Delivers a letter, and returns how many notices that added to the outbox.
+fn notices_for(sender: Str, recipients: [Str], header: Str = "") -> Int {
+  before = outbox().size
+  expect codes(post(sender, recipients, header + letter_to(recipients)))
+    == recipients.map(_ => "250").join(" ")
+  outbox().size - before
+}
+
+test "an owner who is away gets the mail, and its sender gets one notice" {
+  with_server(() => {
+    expect notices_for("zed@y.test", ["sales+a@x.test", "lee@x.test", "ann@x.test"]) == 1
+    expect inbox("ann").size == 1
+    expect files_in("outbox") is [notice]
+      and notice.contains("From: ann@x.test\n")
+      and notice.contains("To: zed@y.test\n")
+      and notice.contains("Ann is away.")
+  })
+}
+
+test "each owner has a quiet period for each sender" {
+  with_server(() => {
+    expect notices_for("zed@y.test", ["ann@x.test"]) == 1
+    expect notices_for("yan@y.test", ["ann@x.test"]) == 1
+    expect notices_for("zed@y.test", ["sales@x.test", "kim@x.test"]) == 1
+
+    move_clock(day * 7 - 1h)
+    expect notices_for("zed@y.test", ["ann@x.test"]) == 0
+    move_clock(1h)
+    expect notices_for("zed@y.test", ["ann@x.test"]) == 1
+    move_clock(day * -30)
+    expect notices_for("zed@y.test", ["ann@x.test"]) == 0
+  })
+}
+
+test "a sender is known under their other spellings" {
+  with_server(() => {
+    expect notices_for("zed@y.test", ["ann@x.test"]) == 1
+    for sender in ["ZED@Y.test", `"zed"@y.test`, "zed+a@y.test", "prvs=0123abcd=zed@y.test"] {
+      expect notices_for(sender, ["ann@x.test"]) == 0
+    }
+
+    expect notices_for("lee@x.test", ["ann@x.test"]) == 1
+    expect notices_for("boss@x.test", ["ann@x.test"]) == 0
+  })
+}
+
+test "notices go out only during the time away, at the owner's own pace" {
+  with_server(() => {
+    expect notices_for("zed@y.test", ["bob@x.test"]) == 0
+    move_clock(day * 9)
+    expect notices_for("zed@y.test", ["bob@x.test"]) == 1
+    move_clock(day)
+    expect notices_for("zed@y.test", ["bob@x.test"]) == 1
+    move_clock(day * 9)
+    expect notices_for("zed@y.test", ["bob@x.test"]) == 0
+  })
+}
+
+test "automatic mail is delivered with no notice, and starts no quiet period" {
+  with_server(() => {
+    for sender in ["", "mailer-daemon@y.test"] { expect notices_for(sender, ["ann@x.test"]) == 0 }
+    expect notices_for("zed@y.test", ["ann@x.test"], "Auto-Submitted: auto-replied\n") == 0
+    expect notices_for("zed@y.test", ["ann@x.test"], "List-Id: <cats.y.test>\n") == 0
+    expect inbox("ann").size == 4
+    expect notices_for("zed@y.test", ["ann@x.test"]) == 1
+  })
+}
+
+test "there's no notice for one's own mail, a blind copy or mail that was refused" {
+  with_server(() => {
+    expect notices_for("sales@x.test", ["ann@x.test"]) == 0
+    expect codes(post("zed@y.test", ["ann@x.test"], letter_to(["lee@x.test"]))) == "250"
+    expect codes(post("zed@y.test", ["kim@x.test"], letter_to(["kim@x.test"]).repeat(20))) == "552"
+    expect outbox().is_empty()
+  })
+}
+
+test "a broken outbox neither stops the mail nor starts a quiet period" {
+  with_server(() => {
+    write_file("outbox/tmp", "not a folder")
+    expect notices_for("zed@y.test", ["ann@x.test"]) == 0
+    remove_file("outbox/tmp")
+    expect notices_for("zed@y.test", ["ann@x.test"]) == 1
+  })
+}
+
+test "a quiet period outlasts a restart" {
+  with_server(() => {
+    expect notices_for("zed@y.test", ["ann@x.test"]) == 1
+    match each(0..3) {
+      0 => send_sigterm()
+      1 => kill()
+      else => power_loss()
+    }
+
+    start([])
+    expect notices_for("zed@y.test", ["ann@x.test"]) == 0 and outbox().size == 1
+  })
+}
+
+fn post_at_once(count: Int) -> List<Text> {
+  tasks.map_index(count, i => {
+    codes(post("zed@y.test", ["ann@x.test"], letter_to(["ann@x.test"]), "gateway-{i}"))
+  })
+}
+
+test "messages that arrive at once get one notice between them" {
+  with_server(() => {
+    expect simulate(only: [], () => post_at_once(3)) == ["250", "250", "250"]
+    expect outbox().size == 1 and files_in("outbox/tmp").is_empty()
+  })
+}
+
+test "whatever fails, a sender who tries again never gets two notices, or half of one" {
+  with_server(() => {
+    _ = simulate(() => post_at_once(1))
+    published = outbox().size
+    power_loss()
+    start([])
+
+    // Another program may have sent a notice that the power failure then took back.
+    expect published + notices_for("zed@y.test", ["ann@x.test"]) <= 1
+    expect outbox().all(notice => notice.contains("Ann is away."))
+  })
+}
