@@ -90,3 +90,5 @@ pub fn Directory.resolve(self, recipient: Address) -> OwnerName? {
 pub fn Directory.owner(self, name: OwnerName) -> read Owner {
   @owners.get(name) else panic("the name came from `resolve`")
 }
+
+pub fn Directory.owner_names(self) -> List<OwnerName> { @owners.keys() }

@@ -50,3 +50,25 @@ pub fn History.record(edit self, pair: Pair, now: Moment, quiet_days: QuietDays)
   @notices.put(pair, LastNotice { sent: now })
   true
 }
+
+// A notice is remembered for the longest quiet period, since an owner may lengthen theirs.
+fn LastNotice.is_expired(self, now: Moment) -> Bool { now - @sent >= day * away.max_quiet_days }
+
+pub fn History.expired_pairs(self, now: Moment) -> List<Pair> {
+  var pairs = List<Pair>()
+  for row in @notices.all() {
+    if row.value().is_expired(now) { pairs.push(row.key()) }
+  }
+
+  pairs
+}
+
+pub fn History.forget_if_expired(edit self, pair: Pair, now: Moment) {
+  // Nothing is forgotten while any quiet period could still be running.
+  claim every other: Pair {
+    @last_sent(other) == (old self).last_sent(other)
+      or ((old self).last_sent(other) is some(sent) and now.ms() - sent.ms() >= 365 * 86_400_000)
+  }
+
+  if @notices.get(pair) is some(notice) and notice.is_expired(now) { @notices.remove(pair) }
+}

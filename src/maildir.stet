@@ -3,6 +3,8 @@
 import codec
 import io
 
+const max_draft_age = 36h  // the usual one for a Maildir
+
 // A message in tmp/. Dropping it removes the file, unless it has been published.
 pub unique type Draft { file: Path, destination: Path } cleanup discard(file)
 
@@ -43,6 +45,17 @@ pub fn publish(take draft: Draft) fails io.Error {
 fn discard(file: Path) {
   io.remove(file, durable: false) catch e {
     if e.reason is not :missing { Log.line("can't remove an unfinished message: {e}") }
+  }
+}
+
+// Removes the drafts that a crash left in tmp/. Other programs' files are left alone.
+pub fn remove_abandoned_drafts(folder: Path, now: Moment) fails io.Error {
+  for name in names_in("{folder}/tmp") {
+    if name.contains(".lmtpd,S=")
+        and name.cut('.').0.parse_digits(10) is some(written)
+        and written < (now - max_draft_age).seconds() {
+      discard("{folder}/tmp/{name}")
+    }
   }
 }
 

@@ -14,6 +14,7 @@ import ./address { HostName }
 import ./config { Config }
 import ./directory { Directory, Mistake }
 import ./history { database }
+import ./housekeeping
 import ./site { MessageLimit, Site }
 import ./talk
 
@@ -49,6 +50,7 @@ fn serve(listen: net.Address, site: Site) {
     port => Console.line("listening on {listen.line_with_port(port)}"),
     connection => talk.handle_connection(edit connection, site),
     talk.send_goodbye,
+    background: () => housekeeping.run(site),
   )
   if not has_listened { tasks.quit(1) }
 }

@@ -14,3 +14,7 @@ pub data Site {
 }
 
 pub fn Site.mailbox(self, owner: OwnerName) -> Path { "{@mail_folder}/{owner}" }
+
+pub fn Site.maildirs(self) -> List<Path> {
+  @directory.owner_names().map(owner => @mailbox(owner)) + [@outbox]
+}

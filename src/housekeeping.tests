@@ -1,0 +1,36 @@
+import server/scenarios { day, kill, move_clock, start, stored_rows, wait, write_file }
+import ./main
+import ./scenes { arguments, codes, paths_in, post }
+
+with scenarios
+
+fn with_server(scenario: fn()) {
+  owners = `{"owners": [{"address": "ann@x.test", "away": {"text": "Away"}}]}`
+  scenarios.run(main.main, settings: arguments, files: [("config.json", owners)], scenario)
+}
+
+test "a notice is forgotten after a year" {
+  with_server(() => {
+    for sender in ["old@y.test", "new@y.test"] {
+      expect codes(post(sender, ["ann@x.test"], "To: ann@x.test\n")) == "250"
+      move_clock(day * 200)
+    }
+
+    wait(day, jumps: 2)
+    expect stored_rows("notices") is [row] and row.key.contains("new@y.test")
+  })
+}
+
+test "only this server's old drafts are removed" {
+  with_server(() => {
+    kill()
+    now = Clock.now().seconds()
+    kept = ["mail/ann@x.test/tmp/{now}.R1.lmtpd,S=1", "mail/ann@x.test/tmp/1.other,S=1"]
+    for path in kept { write_file(path, "x") }
+    for folder in ["mail/ann@x.test", "outbox"] { write_file("{folder}/tmp/1.R1.lmtpd,S=1", "x") }
+
+    start([])
+    wait(1s)
+    expect (paths_in("mail") + paths_in("outbox")).sorted() == kept.sorted()
+  })
+}
