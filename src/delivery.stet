@@ -17,6 +17,14 @@ const max_wait_for_mailbox = 30s
 
 // Returns a receipt for each owner. Whatever happens to one copy, the others are still tried.
 pub fn deliver(site: Site, envelope: Envelope, message: [u8]) -> List<Receipt> {
+  claim every recipient in envelope.recipients {
+    any it in result { it.owner == recipient.owner }
+  }
+
+  claim every i in 0..result.size {
+    every j in 0..i { result[i].owner != result[j].owner }
+  }
+
   recipients = outcomes.one_for_each_owner(envelope.recipients)
   tasks.map(recipients, max_tasks: max_copies_at_once, recipient => {
     Receipt { owner: recipient.owner, outcome: deliver_copy(site, envelope, recipient, message) }
@@ -24,6 +32,9 @@ pub fn deliver(site: Site, envelope: Envelope, message: [u8]) -> List<Receipt> {
 }
 
 fn deliver_copy(site: Site, envelope: Envelope, recipient: Recipient, message: [u8]) -> Outcome {
+  claim never fails
+  claim if result is :stored { maildir.publish returned _ }
+
   owner = site.directory.owner(recipient.owner)
   head = trace_headers(site, envelope, recipient, Clock.now())
   outcome = in_turn(
@@ -48,6 +59,28 @@ fn in_turn(owner: Owner, store: fn() -> Outcome fails io.Error) -> Outcome? {
 }
 
 fn store_if_it_fits(mailbox: Path, limit: Size?, head: [u8], message: [u8]) -> Outcome {
+  // Mail counts as stored only if it was published.
+  claim if succeeds and result is :stored { maildir.publish returned _ }
+  claim maildir.publish.calls.size <= 1
+
+  // It's written only if it fits beside what was just measured, and refused only if it doesn't.
+  claim before maildir.stage(folder, first, rest) {
+    folder == mailbox
+      and first == head
+      and rest == message
+      and if limit is some(bytes) {
+        any maildir.used_bytes(measured) returned used {
+          measured == mailbox and used + head.size + message.size <= bytes
+        }
+      }
+  }
+
+  claim if succeeds and result is not :stored {
+    limit is some(bytes) and any maildir.used_bytes(measured) returned used {
+      measured == mailbox and used + head.size + message.size > bytes
+    }
+  }
+
   if limit is some(bytes) {
     used = maildir.used_bytes(mailbox)
     if quota.refusal(bytes, used, head.size + message.size) is some(outcome) { return outcome }

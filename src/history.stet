@@ -4,6 +4,7 @@ import server/store
 import ./away { QuietDays }
 
 const day = 24h
+const micros_in_a_day = 86_400_000_000  // for the claims, so that they don't rely on `day`
 
 // Each owner has a share, so that forged senders who write to one can't silence the others.
 const max_senders_per_owner = 100_000
@@ -38,7 +39,7 @@ pub fn History.is_due(self, pair: Pair, now: Moment, quiet_days: QuietDays) -> B
 pub fn History.record(edit self, pair: Pair, now: Moment, quiet_days: QuietDays) -> Bool {
   // A sender who has had a notice gets another exactly when the quiet period has passed.
   claim if (old self).last_sent(pair) is some(sent) {
-    result == (now.ms() - sent.ms() >= quiet_days * 86_400_000)
+    result == (now.micros() - sent.micros() >= quiet_days * micros_in_a_day)
   }
 
   claim if result { @last_sent(pair) == now } else { identical(self, old self) }
@@ -67,7 +68,8 @@ pub fn History.forget_if_expired(edit self, pair: Pair, now: Moment) {
   // Nothing is forgotten while any quiet period could still be running.
   claim every other: Pair {
     @last_sent(other) == (old self).last_sent(other)
-      or ((old self).last_sent(other) is some(sent) and now.ms() - sent.ms() >= 365 * 86_400_000)
+      or ((old self).last_sent(other) is some(sent)
+        and now.micros() - sent.micros() >= 365 * micros_in_a_day)
   }
 
   if @notices.get(pair) is some(notice) and notice.is_expired(now) { @notices.remove(pair) }

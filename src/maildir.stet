@@ -33,6 +33,8 @@ pub fn stage(folder: Path, head: [u8], body: [u8]) -> Draft fails io.Error {
 
 // When this returns, the message is in new/ and survives a power failure.
 pub fn publish(take draft: Draft) fails io.Error {
+  claim if succeeds { io.rename(_, _, true) returned _ }
+
   io.rename(draft.file, draft.destination) catch e {
     // It may have moved without being synced. The caller reports a failure, so take it back.
     discard(draft.destination)

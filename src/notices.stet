@@ -2,18 +2,25 @@
 import codec
 import tasks
 import server/rules
+import server/saved_state
 import ./address { Address }
 import ./automatic { PersonalMail }
 import ./away { Away }
 import ./delivery
 import ./directory { Directory, Owner }
-import ./history { database }
+import ./history { database, History }
 import ./maildir
 import ./outcomes { Receipt }
 import ./site { Site }
 
 // A notice that fails is logged, and changes nothing about the delivery.
 pub fn answer(site: Site, sender: Address?, message: [u8], receipts: [Receipt]) {
+  // A bounce is never answered, and nor is anything else that was found to be automatic.
+  claim if sender is none { send_if_due never called }
+  claim before send_if_due(_, _, _, _, _) {
+    automatic.personal_mail(sender, message) returned some(_)
+  }
+
   now = Clock.now()
   absent = receipts
     .filter(receipt => receipt.outcome is :stored)
@@ -40,6 +47,11 @@ fn sender_key(directory: Directory, sender: Address) -> Text {
 }
 
 fn send_if_due(outbox: Path, owner: Owner, away: Away, mail: PersonalMail, from: Str) {
+  // A notice is published only once the store has saved the start of its quiet period.
+  claim before maildir.publish(_) {
+    saved_state.Database<History>.change<Bool>(_, _) returned true
+  }
+
   pair: history.Pair = (Text(owner.name), copy from)
   if not database.state().is_due(pair, Clock.now(), away.quiet_days) { return }
 
