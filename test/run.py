@@ -1,0 +1,122 @@
+#!/usr/bin/env python3
+"""Drives the built server with Python's own LMTP client and Maildir reader, for what a simulation
+can't show: real sockets and files, many clients, and the largest sizes.
+
+It starts in an empty folder, with the program's path in PROGRAM and a free port in PORT.
+"""
+import concurrent.futures
+import json
+import mailbox
+import os
+import smtplib
+import subprocess
+import time
+
+PORT = int(os.environ["PORT"])
+MAX_MESSAGE_BYTES = 52_428_800
+MAX_RECIPIENTS = 1_000
+QUOTA = 100_000
+CROWD = [f"user{i}@x.test" for i in range(MAX_RECIPIENTS)]
+COMMAND = [os.environ["PROGRAM"], "--listen", f"127.0.0.1:{PORT}", "--config", "config.json",
+           "--mail", "mail", "--outbox", "outbox", "--data", "data"]
+
+
+def write_config():
+    away = {"text": "I'm back on Monday."}
+    owners = [
+        {"address": "ann@x.test", "away": away},
+        {"address": "bob@x.test"},
+        {"address": "kim@x.test", "quota_bytes": QUOTA},
+    ] + [{"address": address, "quota_bytes": QUOTA, "away": away} for address in CROWD]
+    with open("config.json", "w") as file:
+        json.dump({"owners": owners, "aliases": {"sales@x.test": "ann@x.test"}}, file)
+
+
+def start():
+    server = subprocess.Popen(COMMAND, stdout=subprocess.PIPE)
+    assert server.stdout.readline().startswith(b"listening on"), "the server didn't start"
+    return server
+
+
+def post(sender, recipients, message):
+    """Returns the codes of the final replies. smtplib reads only the first by itself."""
+    with smtplib.LMTP("127.0.0.1", PORT, "gateway.test", timeout=300) as client:
+        client.ehlo()
+        assert client.mail(sender)[0] == 250
+        for recipient in recipients:
+            assert client.rcpt(recipient)[0] == 250
+        replies = [client.data(message)] + [client.getreply() for _ in recipients[1:]]
+    for recipient, (_, text) in zip(recipients, replies):
+        assert f"<{recipient}>".encode() in text, (recipient, text)
+    return [code for code, _ in replies]
+
+
+def messages(folder):
+    box = mailbox.Maildir(folder, create=False)
+    return [box.get_bytes(key) for key in box.keys()]
+
+
+def a_letter_gets_one_copy_and_one_notice():
+    letter = b"To: sales@x.test\r\nMessage-ID: <1@y.test>\r\n\r\n.dot\r\n\xff\r\n"
+    assert post("zed@y.test", ["sales@x.test", "ann+a@x.test"], letter) == [250, 250]
+    [stored] = messages("mail/ann@x.test")
+    assert stored.endswith(letter.replace(b"\r\n", b"\n"))
+    [notice] = mailbox.Maildir("outbox", create=False)
+    assert (notice["To"], notice["In-Reply-To"]) == ("zed@y.test", "<1@y.test>")
+
+
+def many_clients_fill_one_mailbox_and_not_the_next():
+    letter = b"To: ann@x.test\r\n\r\n" + b"x" * 5_000 + b"\r\n"
+    with concurrent.futures.ThreadPoolExecutor(50) as pool:
+        replies = list(pool.map(
+            lambda _: post("yan@y.test", ["kim@x.test", "ann@x.test"], letter), range(100)))
+    stored = messages("mail/kim@x.test")
+    assert len(stored) == QUOTA // len(stored[0])
+    assert sorted(replies) == [[250, 250]] * len(stored) + [[452, 250]] * (100 - len(stored))
+    assert len(messages("mail/ann@x.test")) == 101 and len(messages("outbox")) == 2
+
+
+def the_largest_message_is_stored_whole():
+    line = b"x" * (MAX_MESSAGE_BYTES - 1)
+    assert post("zed@y.test", ["bob@x.test", "kim@x.test"], line + b"\r\n") == [250, 552]
+    assert post("zed@y.test", ["bob@x.test", "ann@x.test"], line + b"x\r\n") == [552, 552]
+    [stored] = messages("mail/bob@x.test")
+    assert stored.endswith(b"\n" + line + b"\n")
+
+
+def the_most_recipients_each_get_a_copy_and_send_a_notice():
+    letter = ("To: " + ",\r\n ".join(CROWD) + "\r\n\r\nHello\r\n").encode()
+    assert post("zed@y.test", CROWD, letter) == [250] * MAX_RECIPIENTS
+    assert all(len(messages(f"mail/{address}")) == 1 for address in CROWD)
+    assert len(messages("outbox")) == 2 + MAX_RECIPIENTS
+
+
+def main():
+    write_config()
+    server = start()
+    try:
+        for check in [
+            a_letter_gets_one_copy_and_one_notice,
+            many_clients_fill_one_mailbox_and_not_the_next,
+            the_largest_message_is_stored_whole,
+            the_most_recipients_each_get_a_copy_and_send_a_notice,
+        ]:
+            began = time.monotonic()
+            check()
+            print(f"{check.__name__}: {time.monotonic() - began:.1f} s")
+
+        assert subprocess.run(COMMAND, timeout=60).returncode == 3, "the data is in use"
+
+        server.kill()
+        server.wait()
+        server = start()
+        assert post("zed@y.test", ["ann@x.test"], b"To: ann@x.test\r\n") == [250]
+        assert len(messages("outbox")) == 2 + MAX_RECIPIENTS, "a quiet period outlasts a kill"
+
+        server.terminate()
+        assert server.wait(timeout=60) == 0
+    finally:
+        server.kill()
+
+
+main()
