@@ -68,7 +68,11 @@ pub fn used_bytes(folder: Path) -> i128 fails io.Error {
 
   var total = message_bytes(folder)
   for name in names_in(folder) {
-    if name.starts_with(".") { total += message_bytes("{folder}/{name}") }
+    // A link isn't followed. It's another name for a subfolder, or leads to someone else's files.
+    path: Path = "{folder}/{name}"
+    if name.starts_with(".") and io.stat_no_follow(path)?.kind == :folder {
+      total += message_bytes(path)
+    }
   }
 
   total
@@ -93,13 +97,12 @@ fn size_in_name(name: Str) -> Size? {
 }
 
 // A file that a reader has just removed takes no space.
-fn size_on_disk(file: Path) -> Size fails io.Error { Size(io.stat(file)?.size else 0) }
+fn size_on_disk(file: Path) -> Size fails io.Error { Size(io.stat_no_follow(file)?.size else 0) }
 
-// A folder that isn't there has nothing in it, and nor does a reader's own file, such as
-// .customflags.
+// A mailbox that has had no mail yet has no folders.
 fn names_in(folder: Path) -> List<Text> fails io.Error {
   io.list_names(folder) catch e {
-    if e.reason is not (:missing | :not_folder) { fail e }
+    if e.reason is not :missing { fail e }
     []
   }
 }

@@ -27,6 +27,7 @@ def write_config():
         {"address": "ann@x.test", "away": away},
         {"address": "bob@x.test"},
         {"address": "kim@x.test", "quota_bytes": QUOTA},
+        {"address": "lee@x.test", "quota_bytes": QUOTA},
     ] + [{"address": address, "quota_bytes": QUOTA, "away": away} for address in CROWD]
     with open("config.json", "w") as file:
         json.dump({"owners": owners, "aliases": {"sales@x.test": "ann@x.test"}}, file)
@@ -76,6 +77,15 @@ def many_clients_fill_one_mailbox_and_not_the_next():
     assert len(messages("mail/ann@x.test")) == 101 and len(messages("outbox")) == 2
 
 
+def links_in_a_mailbox_are_not_followed():
+    os.makedirs("mail/lee@x.test/.Sent/cur")
+    with open("mail/lee@x.test/.Sent/cur/1.a.b:2,S", "wb") as file:
+        file.write(b"x" * (QUOTA * 2 // 3))
+    os.symlink(".Sent", "mail/lee@x.test/.Sent Items")
+    os.symlink(os.path.abspath("config.json"), "mail/lee@x.test/.dovecot.sieve")
+    assert post("zed@y.test", ["lee@x.test"], b"Subject: Hello\r\n") == [250]
+
+
 def the_largest_message_is_stored_whole():
     line = b"x" * (MAX_MESSAGE_BYTES - 1)
     assert post("zed@y.test", ["bob@x.test", "kim@x.test"], line + b"\r\n") == [250, 552]
@@ -98,6 +108,7 @@ def main():
         for check in [
             a_letter_gets_one_copy_and_one_notice,
             many_clients_fill_one_mailbox_and_not_the_next,
+            links_in_a_mailbox_are_not_followed,
             the_largest_message_is_stored_whole,
             the_most_recipients_each_get_a_copy_and_send_a_notice,
         ]:
