@@ -1,4 +1,5 @@
 // Puts a message in its recipients' mailboxes.
+import cores
 import io
 import tasks
 import time
@@ -37,10 +38,10 @@ fn deliver_copy(site: Site, envelope: Envelope, recipient: Recipient, message: [
 
   owner = site.directory.owner(recipient.owner)
   head = trace_headers(site, envelope, recipient, Clock.now())
-  outcome = in_turn(
-    owner,
-    () => store_if_it_fits(site.mailbox(owner.name), owner.quota, head, message),
-  ) catch e {
+  mailbox = site.mailbox(owner.name)
+  outcome = in_turn(owner, () => {
+    maildir.unless_hung(() => store_if_it_fits(mailbox, owner.quota, head, message))
+  }) catch e {
     Log.line("can't deliver to {owner.name}: {e}")
     return :not_saved
   }
@@ -53,7 +54,7 @@ fn deliver_copy(site: Site, envelope: Envelope, recipient: Recipient, message: [
 
 // Deliveries to a mailbox with a quota take turns, or two could both count on the same free space.
 // Returns none if the turn didn't come in time.
-fn in_turn(owner: Owner, store: fn() -> Outcome fails io.Error) -> Outcome? {
+fn in_turn(owner: Owner, store: fn() -> Outcome fails io.Error | cores.Interrupted) -> Outcome? {
   if owner.quota is none { return store() }
   slots.run_when_free("mailbox {owner.name}", () => 1, max_wait_for_mailbox, store)
 }

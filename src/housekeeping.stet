@@ -12,7 +12,7 @@ pub fn run(site: Site) {
     forget_old_notices() catch e { Log.line("can't forget old away notices: {e}") }
     for folder in site.maildirs() {
       if tasks.is_canceled() { return }
-      maildir.remove_abandoned_drafts(folder, Clock.now()) catch e {
+      maildir.unless_hung(() => maildir.remove_abandoned_drafts(folder, Clock.now())) catch e {
         Log.line("can't remove abandoned drafts: {e}")
       }
     }

@@ -1,9 +1,18 @@
 // Maildir folders. A message is written in tmp/ and then moved to new/, so nobody sees half of one.
 // A mail reader later moves it to cur/.
 import codec
+import cores
 import io
+import tasks
 
 const max_draft_age = 36h  // the usual one for a Maildir
+
+const max_disk_time = 2m
+
+// Runs work on one Maildir so that, if its disk hangs, the other tasks carry on and this one fails.
+pub inline fn unless_hung<R: Owned>(work: concurrent fn() -> R fails io.Error) -> R {
+  tasks.limit_waits(max_disk_time, () => cores.without_blocking(work))
+}
 
 // A message in tmp/. Dropping it removes the file, unless it has been published.
 pub unique type Draft { file: Path, destination: Path } cleanup discard(file)

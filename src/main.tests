@@ -211,6 +211,38 @@ test "a bad disk asks the gateway to try again, and leaves nothing behind" {
   })
 }
 
+test "a mailbox whose disk hangs doesn't cost the others their copies or their replies" {
+  with_server(() => {
+    write_file("mail/kim@x.test/index", "")
+    set_disk_fault(:stalled("mail/kim@x.test"))
+    (replies, _) = tasks.all(
+      () => post("", ["kim@x.test", "ann@x.test"], letter),
+      () => {
+        wait(1s)
+        expect inbox("ann").size == 1
+        expect codes(post("", ["bob@x.test"], letter, "other")) == "250"
+      },
+    )
+    expect codes(replies) == "451 250"
+
+    set_disk_fault(:ok)
+    expect codes(post("", ["kim@x.test"], letter)) == "250" and inbox("kim").size == 1
+  })
+}
+
+test "however many mailboxes hang, every reply comes before the gateway gives up" {
+  addresses = List.filled_by(60, i => "user{i}@x.test")
+  crowd =
+    `{"owners": [` + addresses.map(address => "\{\"address\": \"{address}\"}").join(",") + "]}"
+  scenarios.run(main, settings: arguments, files: [("config.json", crowd)], () => {
+    set_disk_fault(:stalled("mail"))
+    since = checkpoint()
+    expect codes(post("", addresses.map(address => address[..]), letter))
+      == addresses.map(_ => "451").join(" ")
+    expect checkpoint().at - since.at < 600_000
+  })
+}
+
 test "a shutdown waits for a delivery that has begun" {
   with_server(() => {
     set_disk_fault(:slow(3s))

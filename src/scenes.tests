@@ -30,7 +30,7 @@ pub fn transaction(sender: Str, recipients: [Str], message: Str) -> Text {
 // Sends one message on a new connection, and returns the replies to its final dot.
 pub fn post(sender: Str, recipients: [Str], message: Str, connection: Str = "gateway") -> Text {
   commands = "LHLO gateway.test\r\n{transaction(sender, recipients, message)}QUIT\r\n"
-  replies = write_bytes_until(connection, commands, 2m, reply => reply.is_closed())
+  replies = write_bytes_until(connection, commands, 11m, reply => reply.is_closed())
   close(connection)
   after_data = replies.bytes().utf8_lossy().lines().map(line => copy line)
   start = after_data.find_where(line => line.starts_with("354 ")) else return ""

@@ -14,7 +14,10 @@ import ./site { Site }
 
 const max_line_size = 4_096  // RFC 5321 asks for 512 bytes, and more for each extension.
 
-const max_delivery_time = 10m  // how long a gateway waits for the final replies
+// A gateway waits ten minutes for the final replies. Copies have to be given up before then, or
+// those that were stored would go unconfirmed.
+const max_reply_time = 10m
+const max_delivery_time = 9m
 
 pub fn options(site: Site) -> listener.Options {
   listener.Options {
@@ -51,9 +54,10 @@ fn receive(edit connection: listener.Connection, site: Site, envelope: Envelope)
   message = read_message(edit connection, site.max_message_bytes)
 
   // A shutdown waits for this, since the gateway would send a copy again if it had no reply.
-  tasks.uncanceled(max_delivery_time, () => {
+  tasks.uncanceled(max_reply_time, () => {
     receipts = match message {
-      some(content) => delivery.deliver(site, envelope, content)
+      some(content) =>
+        tasks.limit_waits(max_delivery_time, () => delivery.deliver(site, envelope, content))
       none => envelope.recipients.map(it => Receipt { owner: it.owner, outcome: :too_large })
     }
 
