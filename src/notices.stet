@@ -58,7 +58,7 @@ fn send_if_due(outbox: Path, owner: Owner, away: Away, mail: PersonalMail, from:
   // The notice is written before it's recorded, so a full outbox doesn't start a quiet period. It's
   // published last, so a crash can lose it but can't repeat it.
   text = away.notice(owner.address, mail, Clock.now(), codec.hex(Random.bytes(16))) else return
-  draft = maildir.stage(outbox, text, [])
+  draft = maildir.unless_hung(() => maildir.stage(outbox, text, []))
   is_due =
     database.change(rules.no_caller(), (state, tx) => state.record(pair, tx.now, away.quiet_days))
   if is_due { maildir.publish(draft) }

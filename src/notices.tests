@@ -1,6 +1,6 @@
 import tasks
 import server/scenarios {
-  day, kill, move_clock, power_loss, remove_file, send_sigterm, start, write_file,
+  day, kill, move_clock, power_loss, remove_file, send_sigterm, set_disk_fault, start, write_file,
 }
 import ./main
 import ./scenes { arguments, codes, files_in, inbox, post }
@@ -111,6 +111,16 @@ test "a broken outbox neither stops the mail nor starts a quiet period" {
     write_file("outbox/tmp", "not a folder")
     expect notices_for("zed@y.test", ["ann@x.test"]) == 0
     remove_file("outbox/tmp")
+    expect notices_for("zed@y.test", ["ann@x.test"]) == 1
+  })
+}
+
+test "an outbox whose disk has hung doesn't stop the mail" {
+  with_server(() => {
+    set_disk_fault(:stalled("outbox"))
+    for _ in 0..2 { expect notices_for("zed@y.test", ["ann@x.test"]) == 0 }
+
+    set_disk_fault(:ok)
     expect notices_for("zed@y.test", ["ann@x.test"]) == 1
   })
 }
