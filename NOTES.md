@@ -14,3 +14,28 @@
 5. A delivery never takes my mailbox over its quota, and mail that fits isn't refused as too much.
 6. My away notice never answers automatic mail.
 7. Nobody gets my away notice twice within the quiet period.
+
+## Other rules
+### The protocol
+- The mailbox is weighed when the message has arrived, so RCPT accepts an owner whose mailbox is full.
+- A recipient that's given twice is accepted twice, and gets two final replies and one copy.
+- Addresses are ASCII, of up to 512 bytes. Case, quotes, a source route and a domain's final dot make no difference.
+- A command may end with LF alone, but in a message only CR LF ends a line. A bare CR or LF is stored as it came.
+- An unknown command before LHLO closes the connection, and so does a command of over 4,096 bytes.
+- A client may be silent for 5 minutes, and may take 10 to send a message.
+- A copy gets 451 if it waits 30 seconds for other deliveries to its mailbox, takes 2 minutes on the disk, or isn't stored 9 minutes after the message arrived.
+- A shutdown waits for a delivery that has begun, and for its replies.
+
+### Mailboxes
+- A copy begins with Return-Path, Delivered-To, X-Original-To and Received, which count toward the quota. X-Original-To has the first address that led to the owner, with its tag.
+- A quota counts the files in new/ and cur/, and in those of subfolders such as .Sent. A size in a file's name (`,S=`) is trusted, and links aren't followed.
+- A draft that a crash left in tmp/ is removed once it's 36 hours old, at the next start or daily sweep.
+
+### Away notices
+- A message counts as automatic if it has no sender, a sender with no domain, a robot's name as its sender or in From (such as mailer-daemon, noreply, owner-x or x-request), or a mark in its header (such as Auto-Submitted, Precedence: bulk, List-Id or X-Spam-Flag). src/automatic.stet has the whole lists. So does one whose header is over 256 KiB or can't all be read.
+- There's no notice for the owner's own mail, or for a sender whose address a relay could take for a route, as with `%` or `!`.
+- A notice goes to the envelope's sender, comes from the owner's own address and not from an alias, and quotes nothing but the message's id.
+- Addresses are one sender if they differ only in a tag or in a BATV or SRS0 signature, or if they lead to the same owner here.
+- A quiet period runs from the last notice, even into the owner's next time away. Setting the clock back lengthens it.
+- A notice is remembered for a year. An owner who has answered 100,000 senders in that time answers no new ones until some are forgotten.
+- A notice that can't be written is logged, and isn't tried again until the sender's next message.
