@@ -56,24 +56,36 @@ pub fn Address.key(self) -> Text { joined(@local, @domain) }
 // The key without a tag, so ann+shop@example.org gives ann@example.org.
 pub fn Address.untagged_key(self) -> Text { joined(untagged(@local), @domain) }
 
-// The key without a tag, and without the signature that some servers put in a sender's address,
-// which changes from day to day. That's BATV's prvs=SIGNATURE=ann, or a forwarder's
-// SRS0=SIGNATURE=DAY=example.org=ann.
-pub fn Address.unsigned_key(self) -> Text {
-  parts = @local.split('=').list()
-  local = match parts {
-    ["prvs" | "msprvs1", _, _, ..] => parts[2..].join("=")
-    ["srs0", _, _, _, ..] => parts[3..].join("=")
-    else => copy @local
+// Whose address this is, behind the signatures that servers put in a sender's address, which change
+// from day to day. Each server on the way may add one. The text stays as it was written.
+pub fn Address.unsigned(self) -> Address {
+  var address = copy self
+  while inside_signature(address.local, address.domain) is some((local, domain)) {
+    address = Address { text: @text, local, domain }
   }
 
-  joined(untagged(local), @domain)
+  address
 }
 
-// A name that begins with a plus sign, as a phone number does, isn't a tag.
+// Returns the local part and the domain inside one signature. That's BATV's prvs=HASH=ann, a
+// forwarder's SRS0=HASH=DAY=example.org=ann, or a later forwarder's SRS1=HASH=FIRST==HASH=DAY=….
+// Plus or minus may stand for the sign after SRS0 or SRS1.
+fn inside_signature(local: Str, domain: Str) -> (Text, Text)? {
+  is_forwarded = local.starts_with("srs") and local.get(4) is some('+' | '-')
+  signed = if is_forwarded { "{local[..4]}={local[5..]}" } else { copy local }
+  parts = signed.split('=').list()
+  match parts {
+    ["prvs" | "msprvs1", _, _, ..] => (parts[2..].join("="), copy domain)
+    ["srs0", _, _, origin, _, ..] => (parts[4..].join("="), copy origin.trim_suffix("."))
+    ["srs1", _, forwarder, _, ..] => ("srs0" + parts[3..].join("="), copy forwarder)
+    else => none
+  }
+}
+
+// A plus sign that begins a name, as in a phone number, doesn't begin a tag.
 fn untagged(local: Str) -> Str {
-  (name, _) = local.cut('+')
-  if name.is_empty() { local } else { name }
+  start = if local.starts_with("+") { 1 } else { 0 }
+  local[..start + local[start..].find_or_end('+')]
 }
 
 fn joined(local: Str, domain: Str) -> Text {

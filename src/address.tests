@@ -13,11 +13,15 @@ expect parsed("ann@[192.0.2.1]").domain == "[192.0.2.1]"
 expect parsed(each("Ann+shop@x.test", "ann+@x.test", "ann+a+b@x.test")).untagged_key()
   == "ann@x.test"
 
-expect parsed("+15550100@x.test").untagged_key() == "+15550100@x.test"
+expect parsed("+15550100{each("", "+a")}@x.test").untagged_key() == "+15550100@x.test"
 
-expect parsed(each("ann@x.test", "prvs=1234=Ann+a@x.test")).unsigned_key() == "ann@x.test"
-expect parsed("SRS0=a+b=XY=y.test=zed@x.test").unsigned_key() == "y.test=zed@x.test"
-expect parsed("prvs=ann@x.test").unsigned_key() == "prvs=ann@x.test"
+expect parsed(each("ann+a@x.test", "prvs=1234=Ann+a@x.test")).unsigned().key() == "ann+a@x.test"
+expect parsed("SRS0=a+b=XY=y.test{each("", ".")}=zed@x.test").unsigned().key() == "zed@y.test"
+
+test "a name that only begins like a signature is left alone" {
+  text = each("prvs=ann@x.test", "srs0@x.test", "srs0+ann@x.test", "srs2=a=b=y.test=zed@x.test")
+  expect parsed(text).unsigned().key() == text
+}
 
 test "what isn't an address is refused" {
   expect Address.parse(each("", "@x.test", "ann@", "ann@.", "a@b@x.test", "a b@x.test")) is none

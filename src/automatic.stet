@@ -27,7 +27,7 @@ pub fn personal_mail(sender: Address?, message: [u8]) -> PersonalMail? {
   from = try sender
   headers = try read_headers(message)
   if is_robot(from) or is_marked_automatic(headers) { return none }
-  if addresses_in(headers, ["From"]).any(author => is_robot(author)) { return none }
+  if not headers.get_all("From").all(value => names_only_people(value)) { return none }
 
   PersonalMail {
     sender: from,
@@ -45,7 +45,7 @@ fn read_headers(message: [u8]) -> mime.Headers? {
 }
 
 fn is_robot(sender: Address) -> Bool {
-  name = sender.local.cut('+').0.replace("_", "-")
+  name = sender.unsigned().local.cut('+').0.replace("_", "-")
   sender.domain.is_empty()
     or robot_names.any(
       robot => name == robot or name.starts_with("{robot}-") or name.ends_with("-{robot}")
@@ -53,6 +53,13 @@ fn is_robot(sender: Address) -> Bool {
     or name.starts_with("owner-")
     or name.ends_with("-owner")
     or name.ends_with("-request")
+}
+
+// An author who can't be read may be a robot, as in a bounce's "Mail Delivery System <>".
+fn names_only_people(from: [u8]) -> Bool {
+  authors = mime.parse_mailboxes_strict(from) catch _ { return false }
+  not authors.is_empty()
+    and authors.all(author => Address.parse(author.address) is some(it) and not is_robot(it))
 }
 
 fn is_marked_automatic(headers: mime.Headers) -> Bool {

@@ -1,3 +1,5 @@
+import ./spellings { every_signing, every_spelling, Name }
+
 fn is_personal(sender: Str, header: Str = "Subject: Hi") -> Bool {
   personal_mail(Address.parse(sender), "To: ann@x.test\n{header}\n\nHello\n") is not none
 }
@@ -15,6 +17,53 @@ test "bounces and robots' addresses are automatic" {
   )
   expect not is_personal("{name}@y.test")
   expect not is_personal("a1b2@y.test", "From: Shop <{name}@y.test>")
+}
+
+test "every robot's name is known, alone or as part of a name" {
+  robot = each(
+    "mailer-daemon",
+    "postmaster",
+    "listserv",
+    "majordomo",
+    "bounce",
+    "bounces",
+    "noreply",
+    "no-reply",
+    "donotreply",
+    "do-not-reply",
+    "do_not_reply",
+  )
+  for name in [copy robot, "{robot}-eu", "shop_{robot}", "{robot}+a"] {
+    expect not is_personal("{name}@y.test")
+    expect not is_personal("zed@y.test", "From: zed@y.test, {name}@y.test")
+  }
+
+  for name in ["a{robot}", "{robot}a", "zed+{robot}"] {
+    expect is_personal("{name}@y.test", "From: {name}@y.test")
+  }
+}
+
+test "no mix of spellings and signatures hides a robot, or makes a person one" {
+  local = each("zed", "noreply", "mailer-daemon", "owner-cats", "cats-owner", "cats-request")
+  for spelling in every_spelling() {
+    for signatures in every_signing() {
+      address = Name { local, domain: "y.test" }.spelled(spelling, signatures)
+      expect is_personal(address) == (local == "zed")
+      expect is_personal("zed@y.test", "From: <{address}>") == (local == "zed")
+    }
+  }
+}
+
+test "an author who can't be read may be a robot" {
+  author = each("", "Mail Delivery System <>", "noreply@bücher.test", "a@y.test, <noreply@y.test")
+  expect not is_personal("zed@y.test", "{each("", "From: zed@y.test\n")}From: {author}")
+}
+
+test "a person's name may be written in any way" {
+  name = each("Zoë", `"Zed, noreply"`, "=?utf-8?q?Zo=C3=AB?=", "=?unknown?x?Zed?=", "Z. (a) Ed")
+  expect is_personal("zed@y.test", "From: {name} <zed@y.test>")
+  latin1 = concat(["From: Zo", [0xeb], " <zed@y.test>\n"])
+  expect personal_mail(Address.parse("zed@y.test"), latin1) is not none
 }
 
 expect is_personal(each("zed@y.test", "bouncer@y.test", "downer@y.test", "+15550100@y.test"))

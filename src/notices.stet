@@ -43,7 +43,9 @@ pub fn answer(site: Site, sender: Address?, message: [u8], receipts: [Receipt]) 
 
 // One key for all the addresses that are known to be one sender's.
 fn sender_key(directory: Directory, sender: Address) -> Text {
-  if directory.resolve(sender) is some(owner) { Text(owner) } else { sender.unsigned_key() }
+  unsigned = sender.unsigned()
+  owner = directory.resolve(sender) else directory.resolve(unsigned)
+  if owner is some(name) { Text(name) } else { unsigned.untagged_key() }
 }
 
 fn send_if_due(outbox: Path, owner: Owner, away: Away, mail: PersonalMail, from: Str) {

@@ -1,9 +1,12 @@
+import json
 import tasks
 import server/scenarios {
   day, kill, move_clock, power_loss, remove_file, send_sigterm, set_disk_fault, start, write_file,
 }
+import ./config { Config }
 import ./main
 import ./scenes { arguments, codes, files_in, inbox, post }
+import ./spellings { every_signing, every_spelling, Name }
 
 with scenarios
 
@@ -72,6 +75,32 @@ test "a sender is known under their other spellings" {
 
     expect notices_for("lee@x.test", ["ann@x.test"]) == 1
     expect notices_for("boss@x.test", ["ann@x.test"]) == 0
+  })
+}
+
+test "every mix of spellings and signatures gives a sender the same key" {
+  directory = Directory(json.decode<Config>(owners))
+  (name, key) = each(
+    (Name { local: "zed", domain: "y.test" }, "zed@y.test"),
+    (Name { local: "a=b", domain: "y.test" }, "a=b@y.test"),
+    (Name { local: "+15550100", domain: "y.test" }, "+15550100@y.test"),
+    (Name { local: "lee", domain: "x.test" }, "lee@x.test"),
+    (Name { local: "boss", domain: "x.test" }, "lee@x.test"),
+  )
+  for spelling in every_spelling() {
+    for signatures in every_signing() {
+      sender = Address.parse(name.spelled(spelling, signatures)) else panic("it's an address")
+      expect sender_key(directory, sender) == key
+    }
+  }
+}
+
+test "a signature hides neither an alias nor the owner's own address" {
+  with_server(() => {
+    expect notices_for("prvs=0123abcd=boss@x.test", ["ann@x.test"]) == 1
+    for sender in ["lee@x.test", "SRS0=ab=XY=x.test=boss@relay.test", "prvs=1=sales@x.test"] {
+      expect notices_for(sender, ["ann@x.test"]) == 0
+    }
   })
 }
 
