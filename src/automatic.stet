@@ -2,6 +2,7 @@
 // it's automatic, since a missing away notice does less harm than a mail loop.
 import extra/mime
 import ./address { Address }
+import ./signs { belongs_to_robot, blanked, marks_automatic, open_comments }
 
 // Reading a header takes many times its size in memory, and no person's is this large.
 const max_header_size = 256 << 10
@@ -17,12 +18,23 @@ pub type PersonalMail {
   pub readonly addressees: List<Address>,  // those that its header names
   pub readonly message_id: Text?,
 }
-  claim not is_robot(@sender)
+  claim not belongs_to_robot(@sender, @sender.unsigned())
 
 // Returns none if the message is automatic.
 pub fn personal_mail(sender: Address?, message: [u8]) -> PersonalMail? {
   // A bounce has no sender.
   claim if result is some(mail) { sender == mail.sender }
+
+  // It's personal exactly when it has none of the signs of automatic mail.
+  claim (result is not none)
+    == (sender is some(address)
+      and not belongs_to_robot(address, address.unsigned())
+      and read_headers(message) is some(header)
+      and header.content_type() != "multipart/report"
+      and (every field in header.fields() {
+        not marks_automatic(field.name, field.unfolded_value())
+      })
+      and every value in header.get_all("From") { names_only_people(value) })
 
   from = try sender
   headers = try read_headers(message)
@@ -45,6 +57,8 @@ fn read_headers(message: [u8]) -> mime.Headers? {
 }
 
 fn is_robot(sender: Address) -> Bool {
+  claim result == belongs_to_robot(sender, sender.unsigned())
+
   name = sender.unsigned().local.cut('+').0.replace("_", "-")
   sender.domain.is_empty()
     or robot_names.any(
@@ -57,6 +71,13 @@ fn is_robot(sender: Address) -> Bool {
 
 // An author who can't be read may be a robot, as in a bounce's "Mail Delivery System <>".
 fn names_only_people(from: [u8]) -> Bool {
+  claim result
+    == (mime.parse_mailboxes_strict(from) returns named
+      and named.size > 0
+      and every author in named {
+        Address.parse(author.address) is some(it) and not belongs_to_robot(it, it.unsigned())
+      })
+
   authors = mime.parse_mailboxes_strict(from) catch _ { return false }
   not authors.is_empty()
     and authors.all(author => Address.parse(author.address) is some(it) and not is_robot(it))
@@ -64,32 +85,41 @@ fn names_only_people(from: [u8]) -> Bool {
 
 fn is_marked_automatic(headers: mime.Headers) -> Bool {
   headers.content_type() == "multipart/report"
-    or headers.fields()
-      .any(field => is_mark(field.name.lower_ascii(), keywords(field.unfolded_value())))
+    or headers.fields().any(field => is_mark(field.name, field.unfolded_value()))
 }
 
-fn is_mark(name: Str, words: [Text]) -> Bool {
+fn is_mark(field: Str, value: [u8]) -> Bool {
+  claim result == marks_automatic(field, value)
+
+  name = field.lower_ascii()
+  plain = without_comments(value.lower_ascii())
+  words = plain.words().list()
   match name {
-    "auto-submitted" => words != ["no"]
+    "auto-submitted" => words is not ["no"]
     "precedence" | "x-precedence" =>
       words.any(word => word is "bulk" | "list" | "junk" | "auto_reply")
     "x-auto-response-suppress" => words.any(word => word is "all" | "oof" | "autoreply")
-    "x-spam-flag" => words.has("yes")
+    "x-spam-flag" => words.any(word => word == "yes")
+    "content-type" => words is ["multipart/report", ..]  // `content_type` reads only the first.
     "x-autoreply" | "x-autorespond" | "x-failed-recipients" | "mailing-list" => true
     else => name.starts_with("list-")
   }
 }
 
-// The words of a header's value in lower case, without its comments, which may be nested.
-fn keywords(value: [u8]) -> List<Text> {
+// Puts spaces in place of a value's separators and its comments, which may be nested.
+fn without_comments(value: [u8]) -> List<u8> {
+  claim result == blanked(value)
+
   var plain = List<u8>(), depth = 0
-  for byte in value.lower_ascii() {
+  for at, byte in value {
+    invariant plain == blanked(value[..at]) and depth == open_comments(value[..at])
+
     if byte == '(' { depth += 1 }
     plain.push(if depth > 0 or byte is ',' | ';' { ' ' } else { byte })
     if byte == ')' and depth > 0 { depth -= 1 }
   }
 
-  plain.words().map(word => word.utf8_lossy())
+  plain
 }
 
 fn addresses_in(headers: mime.Headers, names: [Str]) -> List<Address> {

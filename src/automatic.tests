@@ -83,8 +83,24 @@ test "a header can mark a message as automatic" {
     "X-Autoreply: yes",
     "X-Spam-Flag: YES",
     "Content-Type: Multipart/Report; report-type=delivery-status",
+    "Content-Type: multipart / report",
+    "Content-Type: text/plain\nContent-Type: multipart/report",
+    "Precedence: junk",
+    "Precedence: auto_reply",
+    "X-Precedence: bulk",
+    "X-Auto-Response-Suppress: All",
+    "X-Auto-Response-Suppress: RN; AutoReply",
+    "X-Autorespond:",
+    "X-Failed-Recipients: yan@y.test",
+    "Mailing-List: contact cats-help@y.test",
   )
-  expect not is_personal("zed@y.test", header)
+  for mark in [copy header, header.lower_ascii(), header.upper_ascii()] {
+    expect not is_personal("zed@y.test", mark)
+
+    // The mark may also come first, or in a message with no body.
+    expect personal_mail(Address.parse("zed@y.test"), "{mark}\nTo: ann@x.test\n") is none
+    expect personal_mail(Address.parse("zed@y.test"), "To: ann@x.test\n{mark}\n") is none
+  }
 }
 
 test "headers that only look like marks don't count, and nor does the body" {
@@ -102,6 +118,13 @@ test "headers that only look like marks don't count, and nor does the body" {
 test "a header that can't all be read is taken to be automatic" {
   expect not is_personal("zed@y.test", "stray line\nPrecedence: bulk\nanother stray line")
   expect not is_personal("zed@y.test", "X-Filler: {"x".repeat(max_header_size)}")
+}
+
+test "a header of the largest size is read to its end" {
+  (last, is_marked) = each(("Precedence: junk", true), ("Precedence: high", false))
+  filler = "x".repeat(262_144 - "To: ann@x.test\nX: \n{last}\n".size)
+  expect is_personal("zed@y.test", "X: {filler}\n{last}") == not is_marked
+  expect not is_personal("zed@y.test", "X: {filler}x\n{last}")
 }
 
 test "a mark is found whatever comes before it" (before: Text) {

@@ -135,6 +135,21 @@ test "there's no notice for one's own mail, a blind copy or mail that was refuse
   })
 }
 
+test "the owner may be named in To, Cc, Bcc or their Resent- forms, and nowhere else" {
+  with_server(() => {
+    for field in ["Reply-To", "Delivered-To", "Resent-From", "X-Original-To", "Subject"] {
+      expect codes(post("zed@y.test", ["ann@x.test"], "{field}: ann@x.test\n")) == "250"
+    }
+
+    expect outbox().is_empty()
+    for sent, field in ["To", "cc", "BCC", "Resent-To", "Resent-Cc", "Resent-Bcc"] {
+      header = "{field}: lee@x.test\n{field}: yan@y.test, Ann <Sales+a@x.test>\n"
+      expect codes(post("zed{sent}@y.test", ["ann@x.test"], header)) == "250"
+      expect outbox().size == sent + 1
+    }
+  })
+}
+
 test "a broken outbox neither stops the mail nor starts a quiet period" {
   with_server(() => {
     write_file("outbox/tmp", "not a folder")
