@@ -4,7 +4,7 @@ import io
 import tasks
 import time
 import server/slots
-import ./directory { Owner }
+import ./directory { Owner, OwnerName }
 import ./envelope { Envelope, Recipient }
 import ./maildir
 import ./outcomes { Outcome, Receipt }
@@ -26,15 +26,49 @@ pub fn deliver(site: Site, envelope: Envelope, message: [u8]) -> List<Receipt> {
     every j in 0..i { result[i].owner != result[j].owner }
   }
 
+  // A receipt says what became of its own owner's copy.
+  claim every it in result { became_of_copy(it.owner, it.outcome) }
+
+  // There are no more attempts than receipts, and no receipt for anyone else.
+  claim if succeeds { deliver_copy.calls.size == result.size }
+  claim every it in result {
+    any recipient in envelope.recipients { recipient.owner == it.owner }
+  }
+
+  claim before deliver_copy(given_site, _, recipient, body) {
+    identical(given_site, site) and envelope.recipients.has(recipient) and body == message
+  }
+
+  claim never uses files except [deliver_copy]
+
   recipients = outcomes.one_for_each_owner(envelope.recipients)
   tasks.map(recipients, max_tasks: max_copies_at_once, recipient => {
     Receipt { owner: recipient.owner, outcome: deliver_copy(site, envelope, recipient, message) }
   })
 }
 
+spec fn became_of_copy(owner: OwnerName, outcome: Outcome) -> Bool {
+  any deliver_copy(_, _, recipient, _) returned ended {
+    recipient.owner == owner and ended == outcome
+  }
+}
+
 fn deliver_copy(site: Site, envelope: Envelope, recipient: Recipient, message: [u8]) -> Outcome {
   claim never fails
   claim if result is :stored { maildir.publish returned _ }
+
+  // The copy is tried once, in its owner's folder and against its owner's quota.
+  claim store_if_it_fits.calls.size <= 1
+  claim before store_if_it_fits(folder, limit, _, body) {
+    folder == site.mailbox(recipient.owner)
+      and limit == site.directory.owner(recipient.owner).quota
+      and body == message
+  }
+
+  // The outcome is that attempt's, unless the attempt failed, ran out of time or never had its
+  // turn.
+  claim (any store_if_it_fits returned ended { ended == result })
+    or (result is :not_saved and (in_turn failed _ or in_turn returned none))
 
   owner = site.directory.owner(recipient.owner)
   head = trace_headers(site, envelope, recipient, Clock.now())
@@ -80,6 +114,21 @@ fn store_if_it_fits(mailbox: Path, limit: Size?, head: [u8], message: [u8]) -> O
     limit is some(bytes) and any maildir.used_bytes(measured) returned used {
       measured == mailbox and used + head.size + message.size > bytes
     }
+  }
+
+  // A refusal publishes nothing, and is for good only if the copy is over the whole quota.
+  claim if succeeds and result is not :stored and limit is some(bytes) {
+    maildir.publish never called
+      and if head.size + message.size > bytes {
+        result is :larger_than_quota
+      } else {
+        result is :mailbox_full
+      }
+  }
+
+  // What's published is the draft that was just written, in this mailbox.
+  claim before maildir.publish(draft) {
+    draft.is_in(mailbox) and any maildir.stage returned staged { identical(draft, staged) }
   }
 
   if limit is some(bytes) {

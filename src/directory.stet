@@ -13,6 +13,7 @@ pub type Directory {
   owners: Map<OwnerName, Owner>,
   routes: Map<Text, OwnerName>,  // by the key of each owner's address and of each alias
 }
+  claim every name, owner in @owners { owner.name == name }
 
 // A mistake in the config, with the address that it's about.
 pub data Mistake { address: Text, problem: Problem }

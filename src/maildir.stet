@@ -17,6 +17,17 @@ pub inline fn unless_hung<R: Owned>(work: concurrent fn() -> R fails io.Error) -
 // A message in tmp/. Dropping it removes the file, unless it has been published.
 pub unique type Draft { file: Path, destination: Path } cleanup discard(file)
 
+// It's written in this Maildir's tmp/, and will be moved to the same one's new/.
+pub spec fn Draft.is_in(self, folder: Path) -> Bool {
+  any name: Text {
+    @file == in_tmp(folder, name) and @destination == in_new(folder, name)
+  }
+}
+
+fn in_tmp(folder: Path, name: Str) -> Path { "{folder}/tmp/{name}" }
+
+fn in_new(folder: Path, name: Str) -> Path { "{folder}/new/{name}" }
+
 // Each level is synced even if it's there, since whoever made it may have failed or crashed before
 // its own sync. The last one covers tmp/ and cur/ too.
 pub fn create(folder: Path) fails io.Error {
@@ -27,11 +38,15 @@ pub fn create(folder: Path) fails io.Error {
 
 // Writes a message made of `head` and `body`, and creates the Maildir if it isn't there.
 pub fn stage(folder: Path, head: [u8], body: [u8]) -> Draft fails io.Error {
+  claim if succeeds {
+    result.is_in(folder) and io.stage_with(at: result.file) returned _
+  }
+
   create(folder)
 
   // Readers take a message's size from S=, as Dovecot and Courier do.
   name = "{Clock.now().seconds()}.R{codec.hex(Random.bytes(16))}.lmtpd,S={head.size + body.size}"
-  draft = Draft { file: "{folder}/tmp/{name}", destination: "{folder}/new/{name}" }
+  draft = Draft { file: in_tmp(folder, name), destination: in_new(folder, name) }
   io.stage_with(draft.destination, at: draft.file, durable: false, add => {
     add(head)
     add(body)
@@ -42,7 +57,7 @@ pub fn stage(folder: Path, head: [u8], body: [u8]) -> Draft fails io.Error {
 
 // When this returns, the message is in new/ and survives a power failure.
 pub fn publish(take draft: Draft) fails io.Error {
-  claim if succeeds { io.rename(_, _, true) returned _ }
+  claim if succeeds { io.rename(draft.file, draft.destination, true) returned _ }
 
   io.rename(draft.file, draft.destination) catch e {
     // It may have moved without being synced. The caller reports a failure, so take it back.
@@ -65,7 +80,7 @@ pub fn remove_abandoned_drafts(folder: Path, now: Moment) fails io.Error {
     if name.contains(".lmtpd,S=")
         and name.cut('.').0.parse_digits(10) is some(written)
         and written < (now - max_draft_age).seconds() {
-      discard("{folder}/tmp/{name}")
+      discard(in_tmp(folder, name))
     }
   }
 }

@@ -309,6 +309,34 @@ test "a full mailbox doesn't stop the others, and takes mail again once there's 
   })
 }
 
+test "each owner's reply follows their own mailbox, wherever they are in the envelope" {
+  mixed = `
+    {"owners": [
+      {"address": "tiny@x.test", "quota_bytes": 10},
+      {"address": "full@x.test", "quota_bytes": 1000},
+      {"address": "roomy@x.test", "quota_bytes": 2000},
+      {"address": "broken@x.test"}
+    ]}
+    `
+  scenarios.run(main, settings: arguments, files: [("config.json", mixed)], () => {
+    for name in ["full", "roomy"] { write_file("mail/{name}@x.test/cur/1.a.b", "x".repeat(900)) }
+    write_file("mail/broken@x.test", "not a folder")
+
+    var order: List<(Str, Str)> = [
+      ("tiny@x.test", "552"),
+      ("full@x.test", "452"),
+      ("roomy@x.test", "250"),
+      ("broken@x.test", "451"),
+    ]
+    for _ in 0..4 {
+      expect codes(post("", order.map(it => it.0), letter)) == order.map(it => it.1).join(" ")
+      order.push(order.remove(0))
+    }
+
+    expect ["tiny", "full", "roomy", "broken"].map(name => inbox(name).size) == [0, 0, 4, 0]
+  })
+}
+
 test "two addresses of one owner are charged once" {
   with_server(() => {
     expect codes(post("", ["kim@x.test", "kim+a@x.test"], message_of(1_000))) == "250 250"

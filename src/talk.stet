@@ -50,6 +50,27 @@ fn extensions(site: Site) -> Text {
 }
 
 fn receive(edit connection: listener.Connection, site: Site, envelope: Envelope) {
+  // The message that was read is delivered once, to this envelope's recipients.
+  claim delivery.deliver.calls.size <= 1
+  claim before delivery.deliver(given_site, given_envelope, body) {
+    identical(given_site, site) and given_envelope == envelope and was_read(body)
+  }
+
+  // The replies are made from that delivery's receipts, unless the message was too large.
+  claim before outcomes.final_replies(recipients, given) {
+    recipients == envelope.recipients
+      and (were_issued(given)
+        or (read_message returned none and every it in given { it.outcome is :too_large }))
+  }
+
+  // They're sent as they are, and nothing else is but the 354.
+  claim listener.Connection.send.calls.size <= 2
+  claim if succeeds {
+    any outcomes.final_replies returned lines {
+      any listener.Connection.send(_, sent) returned _ { sent == lines.join("") }
+    }
+  }
+
   connection.send("354 Send the message, and then a line with just a dot\r\n")
   message = read_message(edit connection, site.max_message_bytes)
 
@@ -67,6 +88,14 @@ fn receive(edit connection: listener.Connection, site: Site, envelope: Envelope)
     // Notices come after the replies, so that a slow outbox doesn't hold those up.
     if message is some(content) { notices.answer(site, envelope.sender, content, receipts) }
   })
+}
+
+spec fn was_read(message: [u8]) -> Bool {
+  any read_message returned some(content) { content == message }
+}
+
+spec fn were_issued(receipts: [Receipt]) -> Bool {
+  any delivery.deliver returned issued { issued == receipts }
 }
 
 // Returns none if the message is over the limit.
