@@ -84,6 +84,10 @@ fn inside_signature(local: Str, domain: Str) -> (Text, Text)? {
 
 // A plus sign that begins a name, as in a phone number, doesn't begin a tag.
 fn untagged(local: Str) -> Str {
+  // The whole tag is cut off, and nothing else is.
+  claim result == local or (result.size > 0 and local.bytes.starts_with(result.bytes + ['+']))
+  claim every at in 1..result.size { result[at] != '+' }
+
   start = if local.starts_with("+") { 1 } else { 0 }
   local[..start + local[start..].find_or_end('+')]
 }

@@ -1,3 +1,5 @@
+import ./spellings { every_spelling, Name }
+
 fn directory_with(
   aliases: [(Str, Str)],
   owners: [Str] = ["Ann@x.test", "bob@x.test"],
@@ -9,7 +11,7 @@ fn directory_with(
 }
 
 fn Directory.owner_of(self, text: Str) -> Text {
-  name = @resolve(read_address(text)) else return "nobody"
+  name = @resolve(Address.parse(text) else panic("it's an address")) else return "nobody"
   Text(@owner(name).name)
 }
 
@@ -29,6 +31,55 @@ test "an alias with a tag wins over the address without it" {
   directory = directory_with([("ann+work@x.test", "bob@x.test"), ("w@x.test", "ann+work@x.test")])
   expect directory.owner_of(each("ann+work@x.test", "w@x.test")) == "bob@x.test"
   expect directory.owner_of("ann+home@x.test") == "ann@x.test"
+}
+
+test "every mix of spellings leads to the owner, in the config and in an envelope" {
+  ann = Name { local: "ann", domain: "x.test" }
+  sales = Name { local: "sales", domain: "x.test" }
+  for spelling in every_spelling() {
+    listed = spellings.Spelling { ..spelling, has_tag: false }
+    directory =
+      directory_with([(sales.spelled(listed), ann.spelled(spelling))], [ann.spelled(listed)])
+    for written in every_spelling() {
+      expect [ann, sales].all(name => directory.owner_of(name.spelled(written)) == "ann@x.test")
+    }
+  }
+}
+
+const few_names: [Str; 9] = ["ann", "bob", "a", "b", "ann+work", "ann+home", "a+1", "b+1", "cy"]
+
+// Spreads each owner's name back along the aliases, where the server follows them forward.
+fn plain_owners(aliases: [(Str, Str)]) -> Map<Text, Text> {
+  var found = Map<Text, Text>()
+  for name in ["ann", "bob"] { found[name] = "{name}@x.test" }
+  for _ in few_names {
+    for name in few_names {
+      next = if aliases.first_where(it => it.0 == name) is some(it) {
+        it.1
+      } else {
+        name.cut('+').0
+      }
+
+      if found.get(next) is some(owner) { found[name] = owner }
+    }
+  }
+
+  found
+}
+
+test "any three aliases are accepted exactly if each reaches an owner, and then lead there" {
+  aliases = [("a", each(few_names)), ("b", each(few_names)), ("ann+work", each(few_names))]
+  listed = aliases.map(it => ("{it.0}@x.test", "{it.1}@x.test"))
+  pairs = listed.map(it => (it.0[..], it.1[..]))
+  expected = plain_owners(aliases)
+  if aliases.all(it => expected.has(it.0)) {
+    directory = directory_with(pairs)
+    for name in few_names {
+      expect directory.owner_of("{name}@x.test") == (expected.get(name) else "nobody")
+    }
+  } else {
+    expect directory_with(pairs) fails Mistake { problem: :leads_nowhere | :goes_in_circles, .. }
+  }
 }
 
 test "a mistake in the aliases is refused" {
