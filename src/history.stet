@@ -19,16 +19,38 @@ pub type History { notices: store.Table<Pair, LastNotice> = store.Table() }
 pub History is store.Tables
 
 pub History is saved_state.Stored {
-  // The table is private, and the claims below cover every edit to it.
-  fn rules(_before: History, _after: History, edit _tx: saved_state.Tx) {}
+  fn rules(before: History, after: History, edit tx: saved_state.Tx) {
+    // The claims below believe the time that they're given. This ties it to the store's own clock.
+    is_timely = after.notices.all_changes(
+      before.notices,
+      (_, earlier, later) => match (earlier, later) {
+        (_, some(notice)) => notice.sent == tx.now
+        (some(notice), none) => tx.now - notice.sent >= 24h * 365
+        (none, none) => true
+      },
+    )
+    kept = tx.keeps_rule("a notice is dated as it's saved, and kept for a year", is_timely)
+    proved require kept
+  }
 }
 
 pub const database = saved_state.Database<History>.new()
 
 pub fn History.last_sent(self, pair: Pair) -> Moment? { @notices.get(pair)?.sent }
 
+// A sender who has had a notice is owed another exactly when the quiet period has passed. A new one
+// is owed one at once, unless the owner's share is used up.
+spec fn History.owes(self, pair: Pair, now: Moment, quiet_days: Int) -> Bool {
+  match @last_sent(pair) {
+    some(sent) => now.micros() - sent.micros() >= quiet_days * micros_in_a_day
+    none => @notices.count_in(:under(pair.0)) < 100_000
+  }
+}
+
 // A clock that has been set back makes the quiet period longer, and never shorter.
 pub fn History.is_due(self, pair: Pair, now: Moment, quiet_days: QuietDays) -> Bool {
+  claim result == @owes(pair, now, quiet_days)
+
   match @last_sent(pair) {
     some(sent) => now - sent >= day * quiet_days
     none => @notices.count_under(pair.0) < max_senders_per_owner
@@ -37,11 +59,7 @@ pub fn History.is_due(self, pair: Pair, now: Moment, quiet_days: QuietDays) -> B
 
 // Starts a quiet period if a notice is due, and returns whether it was.
 pub fn History.record(edit self, pair: Pair, now: Moment, quiet_days: QuietDays) -> Bool {
-  // A sender who has had a notice gets another exactly when the quiet period has passed.
-  claim if (old self).last_sent(pair) is some(sent) {
-    result == (now.micros() - sent.micros() >= quiet_days * micros_in_a_day)
-  }
-
+  claim result == (old self).owes(pair, now, quiet_days)
   claim if result { @last_sent(pair) == now } else { identical(self, old self) }
   claim every other: Pair {
     other == pair or @last_sent(other) == (old self).last_sent(other)

@@ -17,6 +17,16 @@ import ./history { database }
 import ./housekeeping
 import ./site { MessageLimit, Site }
 import ./talk
+import ./maildir
+import ./delivery
+import ./notices
+
+// Nothing gets round the claims about copies and notices.
+claim never uses maildir.publish except [delivery.store_if_it_fits, notices.send_if_due]
+claim never uses delivery.store_if_it_fits except [delivery.deliver_copy]
+claim never uses delivery.deliver except [talk.receive]
+claim never uses notices.send_if_due except [notices.answer]
+claim never uses history.History.record except [notices.send_if_due]
 
 data Options is cli.Cli {
   listen: net.Address,                           // where the gateway connects

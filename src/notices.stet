@@ -17,8 +17,16 @@ import ./site { Site }
 pub fn answer(site: Site, sender: Address?, message: [u8], receipts: [Receipt]) {
   // A bounce is never answered, and nor is anything else that was found to be automatic.
   claim if sender is none { send_if_due never called }
-  claim before send_if_due(_, _, _, _, _) {
-    automatic.personal_mail(sender, message) returned some(_)
+  claim before send_if_due(_, _, _, answered, _) {
+    automatic.personal_mail(sender, message) == answered
+  }
+
+  // The quiet period is looked up by the sender's key, and is as long as the config says.
+  claim before send_if_due(outbox, owner, away, answered, key) {
+    outbox == site.outbox
+      and identical(owner, site.directory.owner(owner.name))
+      and owner.away == away
+      and key == sender_key(site.directory, answered.sender)
   }
 
   now = Clock.now()
@@ -51,7 +59,32 @@ fn sender_key(directory: Directory, sender: Address) -> Text {
 fn send_if_due(outbox: Path, owner: Owner, away: Away, mail: PersonalMail, from: Str) {
   // A notice is published only once the store has saved the start of its quiet period.
   claim before maildir.publish(_) {
-    saved_state.Database<History>.change<Bool>(_, _) returned true
+    saved_state.Database<History>.change<Bool>(_, _) returned true and History.record returned true
+  }
+
+  // That period is this owner's, for this sender, and it lets one notice out.
+  claim before History.record(_, recorded, _, days) {
+    recorded.0 == Text(owner.name) and recorded.1 == from and days == away.quiet_days
+  }
+
+  claim maildir.publish.calls.size <= 1
+  claim never uses saved_state.Tx.rollback
+  claim never uses saved_state.Tx.dry_run
+
+  // What's published in the outbox is this owner's notice about this message.
+  claim before maildir.stage(folder, head, rest) {
+    folder == outbox
+      and rest.size == 0
+      and any Away.notice(used, author, answered, _, _) returned some(notice) {
+        used == away
+          and identical(author, owner.address)
+          and answered == mail
+          and head == notice.bytes
+      }
+  }
+
+  claim before maildir.publish(published) {
+    any maildir.stage returned staged { identical(published, staged) }
   }
 
   pair: history.Pair = (Text(owner.name), copy from)

@@ -196,6 +196,21 @@ test "messages that arrive at once get one notice between them" {
   })
 }
 
+test "spellings of one sender that arrive at once get one notice from each owner" {
+  with_server(() => {
+    move_clock(day * 9)
+    both = ["sales@x.test", "bob@x.test"]
+    senders = ["Lee+a@x.test", "prvs=1=boss@x.test", "SRS0=ab=XY=x.test=lee@relay.test"]
+    replies = simulate(only: [], () => {
+      tasks.map_index(3, i => codes(post(senders[i], both, letter_to(both), "gateway-{i}")))
+    })
+
+    expect replies.all(it => it == "250 250")
+    expect ["Ann", "Bob"].map(name => outbox().count(it => it.contains("{name} is away.")))
+      == [1, 1]
+  })
+}
+
 test "whatever fails, a sender who tries again never gets two notices, or half of one" {
   with_server(() => {
     _ = simulate(() => post_at_once(1))

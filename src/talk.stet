@@ -71,6 +71,14 @@ fn receive(edit connection: listener.Connection, site: Site, envelope: Envelope)
     }
   }
 
+  // Away notices are weighed against the same sender, message and receipts.
+  claim before notices.answer(given_site, sender, body, given) {
+    identical(given_site, site)
+      and sender == envelope.sender
+      and was_read(body)
+      and were_issued(given)
+  }
+
   connection.send("354 Send the message, and then a line with just a dot\r\n")
   message = read_message(edit connection, site.max_message_bytes)
 
