@@ -33,8 +33,8 @@
 
 ### Away notices
 - A message counts as automatic if it has no sender, a sender with no domain, a robot's name as its sender or in From (such as mailer-daemon, noreply, owner-x or x-request, even behind a signature), or a mark in its header (such as Auto-Submitted, Precedence: bulk, List-Id or X-Spam-Flag). src/automatic.stet has the whole lists. So does one whose header is over 256 KiB or can't all be read, or whose From has no address or one that can't be read.
-- There's no notice for the owner's own mail, or for a sender whose address a relay could take for a route, as with `%` or `!`.
-- A notice goes to the envelope's sender, comes from the owner's own address and not from an alias, and quotes nothing but the message's id.
+- There's no notice for the owner's own mail, or for a sender whose address a relay could take for a route, as with `%` or `!`, or refuse, as one of over 254 bytes.
+- A notice goes to the envelope's sender (less a final dot or needless backslashes), comes from the owner's own address and not from an alias, and quotes nothing but the message's id.
 - Addresses are one sender if they differ only in a tag or in BATV or SRS signatures, or if they lead to the same owner here, with or without those. So mail that a forwarder has signed counts as its first sender's.
 - A quiet period runs from the last notice, even into the owner's next time away. Setting the clock back lengthens it.
 - A notice is remembered for a year. An owner who has answered 100,000 senders in that time answers no new ones until some are forgotten.

@@ -50,6 +50,12 @@ fn cut_quoted(text: Str) -> (Text, Str)? {
   none
 }
 
+// The text without a final dot or needless backslashes, which a relay may refuse. Its case is kept.
+pub fn Address.tidy_text(self) -> Text {
+  text = if @domain.is_empty() { @text[..] } else { @text.trim_suffix(".") }
+  if @local.has('\\') or @local.has('"') { copy text } else { text.replace("\\", "") }
+}
+
 // The same for every spelling of this address.
 pub fn Address.key(self) -> Text { joined(@local, @domain) }
 

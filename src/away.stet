@@ -18,6 +18,9 @@ pub data Away is Json {
 }
 
 pub fn Away.covers(self, now: Moment) -> Bool {
+  claim result
+    == not ((@from is some(first) and now < first) or (@until is some(back) and now >= back))
+
   now >= (@from else now) and (if @until is some(end) { now < end } else { true })
 }
 
@@ -28,7 +31,9 @@ pub fn Away.ends_before_it_begins(self) -> Bool {
 // Returns the notice as it goes in the outbox, or none if the sender's address isn't safe to write
 // to. It repeats none of the message's words, so that a forged sender can't be sent spam this way.
 pub fn Away.notice(self, owner: smtp.Address, mail: PersonalMail, now: Moment, id: Str) -> Text? {
-  to = try smtp.Address.parse_envelope(mail.sender.text)
+  claim (result is none) == (smtp.Address.parse_envelope(mail.sender.tidy_text()) is none)
+
+  to = try smtp.Address.parse_envelope(mail.sender.tidy_text())
   var notice = smtp.Mail {
     sender: smtp.Mailbox { name: "", address: owner },
     to: [smtp.Mailbox { name: "", address: to }],

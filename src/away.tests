@@ -1,6 +1,7 @@
 import extra/mime
 import ./address { Address }
 import ./automatic
+import ./spellings { every_signing, every_spelling, Name }
 
 const away = Away { text: "Back on Monday.\nZoë", subject: "Auto: À bientôt" }
 
@@ -46,3 +47,20 @@ test "no message id makes it panic" (id: Text) {
 
 // A relay might take these for a route to another host.
 expect notice_for(each("a%z.test@y.test", "z.test!a@y.test"), "Subject: Hi") is none
+
+expect notice_for(each(`"a\%z.test"@y.test`, `"a\@z.test"@y.test.`), "Subject: Hi") is none
+
+// Without their backslashes, these would be other people's addresses.
+expect notice_for(each(`"a\\b"@y.test`, `"\"a\""@y.test`), "Subject: Hi") is none
+
+test "a sender is written to however they're spelled, with their tag and signatures" {
+  for spelling in every_spelling() {
+    for signatures in every_signing() {
+      zed = Name { local: "zed", domain: "y.test" }
+      notice = notice_for(zed.spelled(spelling, signatures), "Subject: Hi")
+      plain = spellings.Spelling { ..spelling, has_final_dot: false, quoting: :bare }
+      expect notice is some(text)
+        and text.replace(`"`, "").words().has(zed.spelled(plain, signatures))
+    }
+  }
+}

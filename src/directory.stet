@@ -228,4 +228,6 @@ pub fn Directory.owner(self, name: OwnerName) -> read Owner {
   @owners.get(name) else panic("the name came from `resolve`")
 }
 
+pub spec fn Directory.away(self, name: OwnerName) -> Away? { (try @owners.get(name)).away }
+
 pub fn Directory.owner_names(self) -> List<OwnerName> { @owners.keys() }

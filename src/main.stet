@@ -25,7 +25,9 @@ import ./notices
 claim never uses maildir.publish except [delivery.store_if_it_fits, notices.send_if_due]
 claim never uses delivery.store_if_it_fits except [delivery.deliver_copy]
 claim never uses delivery.deliver except [talk.receive]
-claim never uses notices.send_if_due except [notices.answer]
+claim never uses notices.send_if_due except [notices.answer_for]
+claim never uses notices.answer_for except [notices.answer]
+claim never uses notices.answer except [talk.receive]
 claim never uses history.History.record except [notices.send_if_due]
 
 data Options is cli.Cli {

@@ -72,6 +72,7 @@ fn receive(edit connection: listener.Connection, site: Site, envelope: Envelope)
   }
 
   // Away notices are weighed against the same sender, message and receipts.
+  claim if succeeds { notices.answer called or read_message returned none }
   claim before notices.answer(given_site, sender, body, given) {
     identical(given_site, site)
       and sender == envelope.sender
