@@ -30,7 +30,7 @@ pub fn deliver(site: Site, envelope: Envelope, message: [u8]) -> List<Receipt> {
   claim every it in result { became_of_copy(it.owner, it.outcome) }
 
   // There are no more attempts than receipts, and no receipt for anyone else.
-  claim if succeeds { deliver_copy.calls.size == result.size }
+  claim succeeds and deliver_copy.calls.size == result.size
   claim every it in result {
     any recipient in envelope.recipients { recipient.owner == it.owner }
   }

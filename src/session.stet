@@ -32,6 +32,25 @@ pub fn Session.step(edit self, command: Command, site: Site) -> Step {
     @accepted() == old @accepted()
   }
 
+  // During a message, any address that leads to an owner is accepted, up to the limit.
+  claim if command is :recipient(address)
+      and old @envelope is some(begun)
+      and begun.recipients.size < 1_000
+      and site.directory.resolve(address) is not none {
+    result is :reply(:recipient_ok)
+  }
+
+  // The sender is the one from the MAIL that was accepted, so a bounce stays a bounce.
+  claim if @envelope is some(envelope) {
+    if result is :reply(:sender_ok) {
+      command is :mail(sender, _) and envelope.sender == sender
+    } else {
+      old @envelope is some(begun) and envelope.sender == begun.sender
+    }
+  }
+
+  claim if result is :receive(envelope) { old @envelope == envelope }
+
   match command {
     :hello(client) => {
       self = Session { client }
