@@ -5,6 +5,8 @@
 - **Is a full mailbox a temporary failure?** Here it is (452), so the gateway keeps the mail while the owner makes room. Only a message that's larger than the whole quota is refused for good (552).
 - **How long is the quiet period?** Seven days, as RFC 3834 suggests, unless an owner's settings say otherwise.
 - **What if a crash forces a choice?** Mail may then arrive twice, but is never lost. An away notice may be lost, but is never repeated.
+- **Must rule 3 hold however many mailboxes hang?** Today it doesn't. A message's copies are written 8 at a time, and each may hang for 2 minutes. So 40 hung mailboxes use up its 9 minutes, and the recipients after them get 451. A gateway that sends at most 40 recipients at a time avoids that.
+- **Is someone who writes through a forwarder the same sender?** Here they are, since a notice to the forwarder's SRS address reaches the same person.
 
 ## Rules that must always hold
 1. Every accepted recipient gets exactly one final reply, in the order they were accepted, and it's about that recipient's own mailbox.
@@ -35,7 +37,7 @@
 - A message counts as automatic if it has no sender, a sender with no domain, a robot's name as its sender or in From (such as mailer-daemon, noreply, owner-x or x-request, even behind a signature), or a mark in its header (such as Auto-Submitted, Precedence: bulk, List-Id or X-Spam-Flag). src/automatic.stet has the whole lists. So does one whose header is over 256 KiB or can't all be read, or whose From has no address or one that can't be read.
 - There's no notice for the owner's own mail, or for a sender whose address a relay could take for a route, as with `%` or `!`, or refuse, as one of over 254 bytes.
 - A notice goes to the envelope's sender (less a final dot or needless backslashes), comes from the owner's own address and not from an alias, and quotes nothing but the message's id.
-- Addresses are one sender if they differ only in a tag or in BATV or SRS signatures, or if they lead to the same owner here, with or without those. So mail that a forwarder has signed counts as its first sender's.
+- Addresses are one sender if they differ only in a tag or in BATV or SRS signatures, or if they lead to the same owner here, with or without those. If a new config changes which owner an address leads to, that address counts as another sender.
 - A quiet period runs from the last notice, even into the owner's next time away. Setting the clock back lengthens it.
 - A notice is remembered for a year. An owner who has answered 100,000 senders in that time answers no new ones until some are forgotten.
 - A notice that can't be written is logged, and isn't tried again until the sender's next message.

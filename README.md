@@ -62,15 +62,35 @@ It's read at startup, so restart the server after a change.
 A notice is due if the message was stored, isn't automatic, names one of the owner's addresses in To, Cc or Bcc (or their Resent- forms), and its sender has had no notice from that owner within the quiet period. NOTES.md has the finer rules, and the open questions.
 
 ## What's proved
-- A message's recipients are exactly those that RCPT accepted, in order.
-- The list of final replies matches the recipients in number and order, and each reply comes from the outcome recorded for that recipient's owner. Each owner has exactly one outcome, and only "stored" gives a 250.
-- An attempt to store a copy publishes at most one file, and reports "stored" only after a durable move has succeeded. An error in it becomes that copy's outcome, and isn't passed on to the others.
-- A copy is written only if it fits beside the mailbox's measured size, and is refused for space only if it doesn't.
-- A bounce never gets a notice, and nor does anything else that was found to be automatic.
-- The record of notices allows a sender another exactly when the quiet period has passed, and forgets nothing within a year. A notice is published only after the store has confirmed a change.
+The numbers are those of the rules in NOTES.md. The proofs are about calls that don't panic, and take Stet's libraries at their word.
 
-## What's only tested
-That's everything else, including the code that joins those parts and sends the replies: parsing, resolving aliases, measuring a mailbox, taking turns at it, recognizing automatic mail, and knowing a sender under another spelling. Simulations crash the server, cut the power, fill or hang the disk and race clients, and check that confirmed mail is kept whole, that quotas hold and that no notice is repeated. test/run.py drives the built server at its largest sizes.
+**Replies (1, 3).** A message's recipients are exactly those that RCPT accepted, in order, and RCPT accepts any address that leads to an owner, up to 1,000. Unless the connection fails, the final replies that are sent match them in number and order. Each tells what became of that owner's own copy, or that the message was too large. An error in one copy becomes that copy's outcome, and isn't passed on to the others.
+- Parsing commands, decoding the message and wording a reply are only tested.
+- No proof is about time. That one hung mailbox doesn't cost the others their copies is only tested, and 40 at once can (see NOTES.md).
+
+**Copies (2, 4, 5).** Each owner gets one attempt, in their own folder and against the quota that the config gives them. It publishes at most one file, and gives a 250 only after a durable move from that folder's tmp/ to its new/. A copy is written only if it fits beside the mailbox's measured size, and is refused for space only if it doesn't.
+- Spelling out a path, writing a file's bytes, measuring a mailbox and taking turns at it are only tested.
+- A 451 doesn't prove that there's no copy, since one may run out of time just as it's stored.
+
+**Aliases (4).** In any config that's accepted, an owner's address leads to that owner, and an alias to the same owner as the address that it stands for. An address that isn't listed leads where it would without its tag, or else nowhere.
+- Parsing an address, giving its spellings one key and accepting every sound config are only tested.
+
+**Automatic mail (6).** A notice never answers a bounce, a robot's name in the envelope or in From, or a header with a mark. The claims have their own lists of those, in src/signs.stet. Other mail counts as personal, if its header and its From can be read.
+- Finding the header, splitting it into fields and addresses, and taking off a signature are only tested. Nothing shows that the lists cover every robot.
+
+**Quiet periods (7).** A notice is published only after the store has saved the start of a quiet period for that owner and that sender's key, at the store's own time. The record allows another exactly when the owner's `quiet_days` have passed, and forgets nothing within a year. The store also checks each date and removal at run time.
+- Giving all of a sender's addresses one key is only tested.
+
+**Notices that are due.** A notice is tried for exactly those owners who got a personal message, are away, are named in its header and didn't send it. A first-time sender is due one, unless the owner already has 100,000 on record. One that's due is put in the outbox, unless the sender's address isn't safe to write to, or the disk or the store fails.
+- Reading whom a header names, and the notice's text, are only tested.
+
+## What's tested
+- src/model.tests draws whole configs and conversations, with two gateways, stray commands, a broken mailbox, restarts and changes of the clock. It compares every reply, mailbox and notice with a plain model.
+- Senders and robots are tried in every mix of case, quotes, final dot, tag and up to two signatures, and senders through an alias too. Each robot's name, mark and addressee field has a test.
+- Simulations crash the server, cut the power, fill or hang the disk and race clients, and check that confirmed mail is kept whole, that quotas hold and that no notice is repeated.
+- test/run.py drives the built server at its largest sizes.
+
+A disk that hangs under `--data`, or under the outbox just as a notice is moved into place, is neither handled nor tested.
 
 ## The code
-In src/, **talk** handles a connection, with **protocol**, **session** and **incoming** for commands, their order and the message's text. **directory** resolves addresses. **delivery** stores the copies, with **outcomes**, **quota** and **maildir**. **notices** writes away notices, with **automatic**, **away** and **history**.
+In src/, **talk** handles a connection, with **protocol**, **session** and **incoming** for commands, their order and the message's text. **directory** resolves addresses. **delivery** stores the copies, with **outcomes**, **quota** and **maildir**. **notices** writes away notices, with **automatic**, **away** and **history**. **signs** is only for claims.
