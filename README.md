@@ -75,7 +75,7 @@ The numbers are those of the rules in NOTES.md. The proofs are about calls that 
 **Aliases (4).** In any config that's accepted, an owner's address leads to that owner, and an alias to the same owner as the address that it stands for. An address that isn't listed leads where it would without its tag, or else nowhere.
 - Parsing an address, giving its spellings one key and accepting every sound config are only tested.
 
-**Automatic mail (6).** A notice never answers a bounce, a robot's name in the envelope or in From, or a header with a mark. The claims have their own lists of those, in src/signs.stet. Other mail counts as personal, if its header and its From can be read.
+**Automatic mail (6).** A notice never answers a bounce, a header with a mark, or mail whose envelope or From has a robot's name or an address with no domain. The claims have their own lists of those, in src/signs.stet. Other mail counts as personal, if its header and its From can be read.
 - Finding the header, splitting it into fields and addresses, and taking off a signature are only tested. Nothing shows that the lists cover every robot.
 
 **Quiet periods (7).** A notice is published only after the store has saved the start of a quiet period for that owner and that sender's key, at the store's own time. The record allows another exactly when the owner's `quiet_days` have passed, and forgets nothing within a year. The store also checks each date and removal at run time.
