@@ -104,6 +104,24 @@ test "a signature hides neither an alias nor the owner's own address" {
   })
 }
 
+test "a sender whose gateway signs with btv1 gets one notice, and a robot there gets none" {
+  with_server(() => {
+    expect notices_for("btv1==489a1b2c3d4==zed@y.test", ["ann@x.test"]) == 1
+    expect notices_for("btv1==490ffb2c3d4==zed@y.test", ["ann@x.test"]) == 0
+    expect notices_for("btv1==490ffb2c3d4==noreply@y.test", ["ann@x.test"]) == 0
+  })
+}
+
+test "a mailbox that forwards with SRS in its tag isn't taken for the sender" {
+  (name, domain) = each(("old", "z.test"), ("lee", "x.test"))
+  with_server(() => {
+    expect notices_for("zed@y.test", ["ann@x.test"]) == 1
+    expect ["zed", "noreply", "yan", "wen"].map(writer => {
+      notices_for("{name}+SRS=ab=XY=y.test={writer}@{domain}", ["ann@x.test"])
+    }) == [0, 0, 1, 1]
+  })
+}
+
 test "notices go out only during the time away, at the owner's own pace" {
   with_server(() => {
     expect notices_for("zed@y.test", ["bob@x.test"]) == 0
