@@ -6,7 +6,16 @@ pub fn Name.plain(self) -> Text { "{@local}@{@domain}" }
 
 pub type Quoting = bare | quoted | escaped
 
-pub type Signature = batv | microsoft_batv | srs0 | srs0_with_plus | srs0_with_minus | srs1
+pub type Signature =
+  | batv
+  | microsoft_batv
+  | barracuda_batv
+  | srs0
+  | srs0_with_plus
+  | srs0_with_minus
+  | srs1
+  | srs_in_a_strangers_tag
+  | srs_in_an_owners_tag
 
 pub type Signatures = List<Signature> where it.size <= 2
 
@@ -37,10 +46,13 @@ fn Name.signed(self, signature: Signature) -> Name {
   match signature {
     :batv => Name { local: "prvs=0123abcd={@local}", domain: @domain }
     :microsoft_batv => Name { local: "msprvs1=19AbC={@local}", domain: @domain }
+    :barracuda_batv => Name { local: "btv1==489a1b2c3d4=={@local}", domain: @domain }
     :srs0 => Name { local: "SRS0={forwarded}", domain: "relay.test" }
     :srs0_with_plus => Name { local: "SRS0+{forwarded}", domain: "relay.test" }
     :srs0_with_minus => Name { local: "SRS0-{forwarded}", domain: "relay.test" }
     :srs1 => Name { local: "SRS1=c+d=relay.test=={forwarded}", domain: "second.test" }
+    :srs_in_a_strangers_tag => Name { local: "bounces+SRS={forwarded}", domain: "relay.test" }
+    :srs_in_an_owners_tag => Name { local: "bob+SRS={forwarded}", domain: "x.test" }
   }
 }
 
