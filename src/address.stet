@@ -73,8 +73,10 @@ pub fn Address.unsigned(self) -> Address {
   address
 }
 
-// Returns the local part and the domain inside one signature. That's BATV's prvs=HASH=ann, a
-// forwarder's SRS0=HASH=DAY=example.org=ann, or a later forwarder's SRS1=HASH=FIRST==HASH=DAY=….
+// Returns the local part and the domain inside one signature, which is one of these:
+// - BATV's prvs=HASH=ann, or btv1==HASH==ann
+// - a forwarder's SRS0=HASH=DAY=example.org=ann, or MAILBOX+SRS=HASH=DAY=example.org=ann
+// - a later forwarder's SRS1=HASH=FIRST==HASH=DAY=example.org=ann
 // Plus or minus may stand for the sign after SRS0 or SRS1.
 fn inside_signature(local: Str, domain: Str) -> (Text, Text)? {
   is_forwarded = local.starts_with("srs") and local.get(4) is some('+' | '-')
@@ -82,7 +84,9 @@ fn inside_signature(local: Str, domain: Str) -> (Text, Text)? {
   parts = signed.split('=').list()
   match parts {
     ["prvs" | "msprvs1", _, _, ..] => (parts[2..].join("="), copy domain)
-    ["srs0", _, _, origin, _, ..] => (parts[4..].join("="), copy origin.trim_suffix("."))
+    ["btv1", "", _, "", _, ..] => (parts[4..].join("="), copy domain)
+    [first, _, _, origin, _, ..] if first == "srs0" or first.ends_with("+srs") =>
+      (parts[4..].join("="), copy origin.trim_suffix("."))
     ["srs1", _, forwarder, _, ..] => ("srs0" + parts[3..].join("="), copy forwarder)
     else => none
   }

@@ -19,7 +19,15 @@ expect parsed(each("ann+a@x.test", "prvs=1234=Ann+a@x.test")).unsigned().key() =
 expect parsed("SRS0=a+b=XY=y.test{each("", ".")}=zed@x.test").unsigned().key() == "zed@y.test"
 
 test "a name that only begins like a signature is left alone" {
-  text = each("prvs=ann@x.test", "srs0@x.test", "srs0+ann@x.test", "srs2=a=b=y.test=zed@x.test")
+  text = each(
+    "prvs=ann@x.test",
+    "srs0@x.test",
+    "srs0+ann@x.test",
+    "srs2=a=b=y.test=zed@x.test",
+    "btv1=a=b=c=zed@x.test",
+    "bounces+srs=ab=xy@x.test",
+    "annsrs=a=b=y.test=zed@x.test",
+  )
   expect parsed(text).unsigned().key() == text
 }
 

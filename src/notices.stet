@@ -136,8 +136,7 @@ fn answer_for(site: Site, name: OwnerName, mail: PersonalMail, from: Str) {
 // One key for all the addresses that are known to be one sender's.
 fn sender_key(directory: Directory, sender: Address) -> Text {
   unsigned = sender.unsigned()
-  owner = directory.resolve(sender) else directory.resolve(unsigned)
-  if owner is some(name) { Text(name) } else { unsigned.untagged_key() }
+  if directory.resolve(unsigned) is some(name) { Text(name) } else { unsigned.untagged_key() }
 }
 
 fn send_if_due(outbox: Path, owner: Owner, away: Away, mail: PersonalMail, from: Str) {
