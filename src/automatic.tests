@@ -19,6 +19,10 @@ test "bounces and robots' addresses are automatic" {
   expect not is_personal("a1b2@y.test", "From: Shop <{name}@y.test>")
 }
 
+test "a robot whose name is written with dots is automatic" {
+  expect not is_personal("{each("no.reply", "do.not.reply", "noreply.shop", "bounce.12")}@y.test")
+}
+
 test "every robot's name is known, alone or as part of a name" {
   robot = each(
     "mailer-daemon",
