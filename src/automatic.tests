@@ -37,12 +37,21 @@ test "every robot's name is known, alone or as part of a name" {
     "do-not-reply",
     "do_not_reply",
   )
-  for name in [copy robot, "{robot}-eu", "shop_{robot}", "{robot}+a"] {
+  joint = each("-", "_", ".")
+  joined = robot.replace("-", joint)
+  for name in [
+    copy joined,
+    "{joined}{joint}eu",
+    "shop{joint}{joined}",
+    "{robot}-eu",
+    "shop_{robot}",
+    "{robot}+a",
+  ] {
     expect not is_personal("{name}@y.test")
     expect not is_personal("zed@y.test", "From: zed@y.test, {name}@y.test")
   }
 
-  for name in ["a{robot}", "{robot}a", "zed+{robot}"] {
+  for name in ["a{robot}", "{robot}a", "zed+{robot}", "zed{joint}a{robot.replace("-", "")}"] {
     expect is_personal("{name}@y.test", "From: {name}@y.test")
   }
 }

@@ -2,9 +2,10 @@
 // out again on purpose, so that a slip in the code's lists can't change the claims too.
 import ./address { Address }
 
-// `unsigned` is the address behind any signatures.
+// `unsigned` is the address behind any signatures. A hyphen, an underscore or a dot may come
+// between the words of its name.
 pub spec fn belongs_to_robot(written: Address, unsigned: Address) -> Bool {
-  name = unsigned.local.bytes.cut('+').0.replace("_", "-")
+  name = unsigned.local.bytes.cut('+').0.replace("_", "-").replace(".", "-")
   written.domain == ""
     or has_word(name, "mailer-daemon")
     or has_word(name, "postmaster")
