@@ -34,7 +34,7 @@
 - A draft that a crash left in tmp/ is removed once it's 36 hours old, at the next start or daily sweep.
 
 ### Away notices
-- A message counts as automatic if it has no sender, a sender with no domain, a robot's name as its sender or in From (such as mailer-daemon, noreply, owner-x or x-request, even behind a signature), or a mark in its header (such as Auto-Submitted, Precedence: bulk, List-Id or X-Spam-Flag). src/automatic.stet has the whole lists. So does one whose header is over 256 KiB or can't all be read, or whose From has no address or one that can't be read.
+- A message counts as automatic if it has no sender, a sender with no domain, a robot's name as its sender or in From (such as mailer-daemon, noreply, owner-x or x-request, even with dots or underscores for hyphens, or behind a signature), or a mark in its header (such as Auto-Submitted, Precedence: bulk, List-Id or X-Spam-Flag). src/automatic.stet has the whole lists. So does one whose header is over 256 KiB or can't all be read, or whose From has no address or one that can't be read.
 - There's no notice for the owner's own mail, or for a sender whose address a relay could take for a route, as with `%` or `!`, or refuse, as one of over 254 bytes.
 - A notice goes to the envelope's sender (less a final dot or needless backslashes), comes from the owner's own address and not from an alias, and quotes nothing but the message's id.
 - Addresses are one sender if they differ only in a tag or in signatures (prvs, msprvs1, btv1, SRS0, SRS1 or a +SRS tag), or if they lead to the same owner here once the signatures are off. A forwarder's own name doesn't count, even if it's an owner's or a robot's. If a new config changes which owner an address leads to, that address counts as another sender.

@@ -59,7 +59,7 @@ fn read_headers(message: [u8]) -> mime.Headers? {
 fn is_robot(sender: Address) -> Bool {
   claim result == belongs_to_robot(sender, sender.unsigned())
 
-  name = sender.unsigned().local.cut('+').0.replace("_", "-")
+  name = sender.unsigned().local.cut('+').0.replace("_", "-").replace(".", "-")
   sender.domain.is_empty()
     or robot_names.any(
       robot => name == robot or name.starts_with("{robot}-") or name.ends_with("-{robot}")
