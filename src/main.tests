@@ -1,8 +1,9 @@
 // These tests run the real main on a simulated network, disk and clock.
+import file_details
 import tasks
 import server/scenarios {
-  checkpoint, close, power_loss, remove_file, run_command, send_sigterm, set_disk_fault, start,
-  wait, write_bytes, write_file,
+  checkpoint, close, main_host, power_loss, remove_file, run_command, send_sigterm, set_disk_fault,
+  start, wait, write_bytes, write_file,
 }
 import ./scenes { arguments, codes, files_in, inbox, paths_in, post, send, transaction }
 
@@ -350,6 +351,18 @@ test "mail that was read or filed counts, and a reader's other files don't" {
     for name in ["index", ".flags", "tmp/3.a.b"] { write_file("mail/kim@x.test/{name}", letter) }
     expect post_to_kim(701) == "452"
     expect post_to_kim(700) == "250"
+  })
+}
+
+test "a subfolder that links to someone else's mail neither counts nor stops the mail" {
+  with_server(() => {
+    write_file("mail/ann@x.test/.Team/cur/1.a.b", "x".repeat(900))
+    write_file("mail/kim@x.test/.Team/index", "")
+    main_host().run_function(() => {
+      file_details.make_symlink("../../ann@x.test/.Team/cur", "mail/kim@x.test/.Team/cur")
+    })
+
+    expect post_to_kim(1_000) == "250"
   })
 }
 
