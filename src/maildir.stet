@@ -90,38 +90,43 @@ pub fn remove_abandoned_drafts(folder: Path, now: Moment) fails io.Error {
 pub fn used_bytes(folder: Path) -> i128 fails io.Error {
   claim if succeeds { result >= 0 }
 
-  var total = message_bytes(folder)
-  for name in names_in(folder) {
-    // A link isn't followed. It's another name for a subfolder, or leads to someone else's files.
-    path: Path = "{folder}/{name}"
-    if name.starts_with(".") and io.stat_no_follow(path)?.kind == :folder {
-      total += message_bytes(path)
-    }
-  }
-
-  total
-}
-
-fn message_bytes(folder: Path) -> i128 fails io.Error {
   var total: i128 = 0
-
-  // In this order, a message that a reader moves meanwhile may be counted twice, but isn't missed.
-  for part in ["new", "cur"] {
-    for name in names_in("{folder}/{part}") {
-      total += size_in_name(name) else size_on_disk("{folder}/{part}/{name}")
+  for part in message_folders(folder) {
+    for name in names_in(part) {
+      total += size_in_name(name) else size_on_disk("{part}/{name}")
     }
   }
 
   total
 }
+
+// The new/ and cur/ of a Maildir and of each of its subfolders. In that order, a message that a
+// reader moves meanwhile may be counted twice, but isn't missed.
+fn message_folders(folder: Path) -> List<Path> fails io.Error {
+  var found: List<Path> = ["{folder}/new", "{folder}/cur"]
+  for name in names_in(folder) {
+    if not name.starts_with(".") or not is_folder("{folder}/{name}") { continue }
+    for part in ["new", "cur"] {
+      path: Path = "{folder}/{name}/{part}"
+      if is_folder(path) { found.push(path) }
+    }
+  }
+
+  found
+}
+
+// A link isn't followed. It's another name for a subfolder, or leads to someone else's files.
+fn is_folder(path: Path) -> Bool fails io.Error { io.stat_no_follow(path)?.kind == :folder }
 
 fn size_in_name(name: Str) -> Size? {
   fields = try name.cut(':').0.cut_text(",S=").1
   Size.of(try fields.cut(',').0.parse_digits(10))
 }
 
-// A file that a reader has just removed takes no space.
-fn size_on_disk(file: Path) -> Size fails io.Error { Size(io.stat_no_follow(file)?.size else 0) }
+// A link or a folder isn't a message, and a file that a reader has just removed takes no space.
+fn size_on_disk(path: Path) -> Size fails io.Error {
+  if io.stat_no_follow(path) is some(stat) and stat.kind == :file { Size(stat.size) } else { 0 }
+}
 
 // A mailbox that has had no mail yet has no folders.
 fn names_in(folder: Path) -> List<Text> fails io.Error {
