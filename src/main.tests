@@ -2,8 +2,8 @@
 import file_details
 import tasks
 import server/scenarios {
-  checkpoint, close, main_host, power_loss, remove_file, run_command, send_sigterm, set_disk_fault,
-  start, wait, write_bytes, write_file,
+  checkpoint, close, main_host, power_loss, read_file, remove_file, run_command, send_sigterm,
+  set_disk_fault, start, wait, write_bytes, write_file,
 }
 import ./scenes { arguments, codes, files_in, inbox, paths_in, post, send, transaction }
 
@@ -363,6 +363,35 @@ test "a subfolder that links to someone else's mail neither counts nor stops the
     })
 
     expect post_to_kim(1_000) == "250"
+  })
+}
+
+// Sends Kim a message, and moves one of her files while the server waits for the disk at `slow`.
+fn post_to_kim_during_move(size: Int, slow: Str, from: Str, to: Str) -> Text {
+  set_disk_fault(:stalled("mail/kim@x.test/{slow}"))
+  (reply, _) = tasks.all(
+    () => post_to_kim(size),
+    () => {
+      wait(1s)
+      contents = read_file("mail/kim@x.test/{from}") else panic("the test wrote it")
+      remove_file("mail/kim@x.test/{from}")
+      write_file("mail/kim@x.test/{to}", contents)
+      set_disk_fault(:ok)
+    },
+  )
+  reply
+}
+
+test "a message that's taken out of the trash during a delivery still counts" {
+  with_server(() => {
+    write_file("mail/kim@x.test/.Sent/cur/1.a.b:2,S", "")
+    write_file("mail/kim@x.test/.Trash/cur/2.a.b:2,S", "x".repeat(900))
+    expect post_to_kim_during_move(
+      900,
+      ".Sent/cur/1.a.b:2,S",
+      ".Trash/cur/2.a.b:2,S",
+      "cur/2.a.b:2,S",
+    ) == "452"
   })
 }
 
