@@ -395,6 +395,17 @@ test "a message that's taken out of the trash during a delivery still counts" {
   })
 }
 
+test "wherever and whenever a reader moves a message, it counts exactly once" {
+  folders = ["new", "cur", ".Sent/cur", ".Trash/cur"]
+  (slow, from, to) = (each(folders), each(folders), each(folders))
+  (size, reply) = each((400, "250"), (401, "452"))
+  with_server(() => {
+    for folder in folders { write_file("mail/kim@x.test/{folder}/1.a.b", "") }
+    write_file("mail/kim@x.test/{from}/2.a.b", "x".repeat(600))
+    expect post_to_kim_during_move(size, "{slow}/1.a.b", "{from}/2.a.b", "{to}/2.a.b:2,S") == reply
+  })
+}
+
 test "messages that arrive at once can't share the same free space" {
   with_server(() => {
     replies = simulate(only: [], () => tasks.map_index(4, i => post_to_kim(400, "gateway-{i}")))
