@@ -31,6 +31,7 @@
 ### Mailboxes
 - A copy begins with Return-Path, Delivered-To, X-Original-To and Received, which count toward the quota. X-Original-To has the first address that led to the owner, with its tag.
 - A quota counts the files in new/ and cur/, and in those of subfolders such as .Sent. A size in a file's name (`,S=`) is trusted, and links aren't followed.
+- A mailbox is measured until two totals in a row agree, or else the largest of four counts. So one move by a mail reader can't change the answer, though a run of them still could.
 - A draft that a crash left in tmp/ is removed once it's 36 hours old, at the next start or daily sweep.
 
 ### Away notices

@@ -45,7 +45,7 @@ The final replies are below. Ann has one copy in mail/ann@example.org/new, and h
 - **Files are private** to the user who runs the server, so run mail readers as that user. `--data` holds the record of who has had a notice.
 - `--hostname` sets the name in greetings and headers. `--max-message-bytes` is 50 MiB by default, and a message may have 1,000 recipients.
 - Each connection is allowed twice the message limit in memory, and the server takes only as many as fit. On a small machine, lower the limit.
-- A mailbox with a quota is measured at each delivery, which takes about 0.2 s for 200,000 messages.
+- A mailbox with a quota is measured at each delivery, which takes about 0.25 s for 200,000 messages.
 
 ## The config
 It's read at startup, so restart the server after a change.

@@ -9,6 +9,8 @@ const max_draft_age = 36h  // the usual one for a Maildir
 
 const max_disk_time = 2m
 
+const max_measurings = 4  // Whichever one a move spoils, that leaves two good ones in a row.
+
 // Runs work on one Maildir so that, if its disk hangs, the other tasks carry on and this one fails.
 pub inline fn unless_hung<R: Owned>(work: concurrent fn() -> R fails io.Error) -> R {
   tasks.limit_waits(max_disk_time, () => cores.without_blocking(work))
@@ -90,6 +92,22 @@ pub fn remove_abandoned_drafts(folder: Path, now: Moment) fails io.Error {
 pub fn used_bytes(folder: Path) -> i128 fails io.Error {
   claim if succeeds { result >= 0 }
 
+  // A message that a reader moves or flags meanwhile may be missed or counted twice, and a Maildir
+  // has no lock. So it's measured until two totals in a row agree, or else the largest is taken.
+  var last = measure(folder), largest = last
+  for _ in 1..max_measurings {
+    total = measure(folder)
+    if total == last { return total }
+    last = total
+    largest = max(largest, total)
+  }
+
+  largest
+}
+
+fn measure(folder: Path) -> i128 fails io.Error {
+  claim if succeeds { result >= 0 }
+
   var total: i128 = 0
   for part in message_folders(folder) {
     for name in names_in(part) {
@@ -100,8 +118,7 @@ pub fn used_bytes(folder: Path) -> i128 fails io.Error {
   total
 }
 
-// The new/ and cur/ of a Maildir and of each of its subfolders. In that order, a message that a
-// reader moves meanwhile may be counted twice, but isn't missed.
+// The new/ and cur/ of a Maildir and of each of its subfolders.
 fn message_folders(folder: Path) -> List<Path> fails io.Error {
   var found: List<Path> = ["{folder}/new", "{folder}/cur"]
   for name in names_in(folder) {

@@ -406,6 +406,30 @@ test "wherever and whenever a reader moves a message, it counts exactly once" {
   })
 }
 
+test "a mailbox that never stops changing is taken at its largest" {
+  (size, expected) = each((400, "250"), (401, "452"))
+  with_server(() => {
+    // Each measuring stops at both of these, and then finds the third file at a new size.
+    stops = ["mail/kim@x.test/cur/1.a.b", "mail/kim@x.test/cur/2.a.b"]
+    for path in stops { write_file(path, "") }
+    write_file("mail/kim@x.test/cur/3.a.b", "")
+    set_disk_fault(:stalled(stops[0]))
+    (reply, _) = tasks.all(
+      () => post_to_kim(size),
+      () => {
+        for used in [100, 600, 200, 300] {
+          wait(1s)
+          write_file("mail/kim@x.test/cur/3.a.b", "x".repeat(used))
+          set_disk_fault(:stalled(stops[1]))
+          wait(1s)
+          set_disk_fault(:stalled(stops[0]), optional: true)
+        }
+      },
+    )
+    expect reply == expected
+  })
+}
+
 test "messages that arrive at once can't share the same free space" {
   with_server(() => {
     replies = simulate(only: [], () => tasks.map_index(4, i => post_to_kim(400, "gateway-{i}")))
