@@ -1,7 +1,8 @@
 import json
 import tasks
 import server/scenarios {
-  day, kill, move_clock, power_loss, remove_file, send_sigterm, set_disk_fault, start, write_file,
+  day, kill, move_clock, wait, wait_for, power_loss, remove_file, send_sigterm, set_disk_fault,
+  start, write_file,
 }
 import ./config { Config }
 import ./main
@@ -184,6 +185,22 @@ test "an outbox whose disk has hung doesn't stop the mail" {
 
     set_disk_fault(:ok)
     expect notices_for("zed@y.test", ["ann@x.test"]) == 1
+  })
+}
+
+test "an outbox that hangs once a notice is drafted doesn't stop the mail" {
+  with_server(() => {
+    set_disk_fault(:slow(2s))
+    _ = tasks.all(
+      () => post("zed@y.test", ["ann@x.test"], letter_to(["ann@x.test"])),
+      () => {
+        wait_for(1m, () => not files_in("outbox/tmp").is_empty())
+        set_disk_fault(:stalled("outbox"))
+        wait(5s)
+        expect codes(post("zed@y.test", ["lee@x.test"], "Hello\n", "other")) == "250"
+        set_disk_fault(:ok)
+      },
+    )
   })
 }
 
