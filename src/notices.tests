@@ -204,6 +204,30 @@ test "an outbox that hangs once a notice is drafted doesn't stop the mail" {
   })
 }
 
+// Syncs take a second each, so this tries a hang after every one. Only one of the two messages gets
+// a notice, and the other's draft has to be removed.
+test "whenever a mailbox or the outbox hangs, other mail gets through and no notice repeats" {
+  (folder, seconds) = (each("mail/kim@x.test", "outbox"), each(0..24))
+  with_server(() => {
+    write_file("mail/kim@x.test/index", "")
+    set_disk_fault(:slow(1s))
+    _ = tasks.all(
+      () => tasks.map_index(
+        2,
+        i => post("zed@y.test", ["kim@x.test"], "To: kim@x.test\n", "gateway-{i}"),
+      ),
+      () => {
+        wait(1s * seconds + 500ms)
+        set_disk_fault(:stalled(folder), optional: true)
+        wait(5s)
+        expect codes(post("zed@y.test", ["lee@x.test"], "Hello\n", "other")) == "250"
+        set_disk_fault(:ok)
+      },
+    )
+    expect outbox().size == 1 and files_in("outbox/tmp").is_empty()
+  })
+}
+
 test "a quiet period outlasts a restart" {
   with_server(() => {
     expect notices_for("zed@y.test", ["ann@x.test"]) == 1
