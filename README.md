@@ -90,7 +90,7 @@ The numbers are those of the rules in NOTES.md. The proofs are about calls that 
 - Simulations crash the server, cut the power, fill or hang the disk and race clients, and check that confirmed mail is kept whole, that quotas hold and that no notice is repeated.
 - test/run.py drives the built server at its largest sizes.
 
-A disk that hangs under `--data`, or under the outbox just as a notice is moved into place, is neither handled nor tested.
+A hang in the system call that renames a message, or in a write under `--data`, stops the whole server until it ends (see NOTES.md). A scene can't hang the removal of a draft, so that was only tried by hand.
 
 ## The code
 In src/, **talk** handles a connection, with **protocol**, **session** and **incoming** for commands, their order and the message's text. **directory** resolves addresses. **delivery** stores the copies, with **outcomes**, **quota** and **maildir**. **notices** writes away notices, with **automatic**, **away** and **history**. **signs** is only for claims.

@@ -12,7 +12,9 @@ const max_disk_time = 2m
 const max_measurings = 4  // Whichever one a move spoils, that leaves two good ones in a row.
 
 // Runs work on one Maildir so that, if its disk hangs, the other tasks carry on and this one fails.
-pub inline fn unless_hung<R: Owned>(work: concurrent fn() -> R fails io.Error) -> R {
+pub inline fn unless_hung<R: Owned>(
+  work: concurrent fn() -> R fails io.Error | cores.Interrupted,
+) -> R {
   tasks.limit_waits(max_disk_time, () => cores.without_blocking(work))
 }
 
@@ -58,10 +60,10 @@ pub fn stage(folder: Path, head: [u8], body: [u8]) -> Draft fails io.Error {
 }
 
 // When this returns, the message is in new/ and survives a power failure.
-pub fn publish(take draft: Draft) fails io.Error {
+pub fn publish(take draft: Draft) fails io.Error | cores.Interrupted {
   claim if succeeds { io.rename(draft.file, draft.destination, true) returned _ }
 
-  io.rename(draft.file, draft.destination) catch e {
+  unless_hung(() => io.rename(draft.file, draft.destination)) catch e {
     // It may have moved without being synced. The caller reports a failure, so take it back.
     discard(draft.destination)
     fail e
@@ -70,9 +72,10 @@ pub fn publish(take draft: Draft) fails io.Error {
   draft.cancel_cleanup()
 }
 
+// A draft may be dropped anywhere, so this can't count on its caller to guard against a hang.
 fn discard(file: Path) {
-  io.remove(file, durable: false) catch e {
-    if e.reason is not :missing { Log.line("can't remove an unfinished message: {e}") }
+  unless_hung(() => io.remove(file, durable: false)) catch e {
+    Log.line("can't remove an unfinished message: {e}")
   }
 }
 

@@ -207,15 +207,14 @@ test "an outbox that hangs once a notice is drafted doesn't stop the mail" {
 // Syncs take a second each, so this tries a hang after every one. Only one of the two messages gets
 // a notice, and the other's draft has to be removed.
 test "whenever a mailbox or the outbox hangs, other mail gets through and no notice repeats" {
-  (folder, seconds) = (each("mail/kim@x.test", "outbox"), each(0..24))
+  owner = each("ann@x.test", "kim@x.test")  // Only Kim's copies take turns.
+  folder = if each(true, false) { "mail/{owner}" } else { "outbox" }
+  seconds = each(0..24)
   with_server(() => {
-    write_file("mail/kim@x.test/index", "")
+    write_file("mail/{owner}/index", "")
     set_disk_fault(:slow(1s))
     _ = tasks.all(
-      () => tasks.map_index(
-        2,
-        i => post("zed@y.test", ["kim@x.test"], "To: kim@x.test\n", "gateway-{i}"),
-      ),
+      () => tasks.map_index(2, i => post("zed@y.test", [owner], "To: {owner}\n", "gateway-{i}")),
       () => {
         wait(1s * seconds + 500ms)
         set_disk_fault(:stalled(folder), optional: true)
