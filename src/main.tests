@@ -1,5 +1,6 @@
 // These tests run the real main on a simulated network, disk and clock.
 import file_details
+import io
 import tasks
 import server/scenarios {
   checkpoint, close, main_host, power_loss, read_file, remove_file, run_command, send_sigterm,
@@ -241,6 +242,34 @@ test "however many mailboxes hang, every reply comes before the gateway gives up
     expect codes(post("", addresses.map(address => address[..]), letter))
       == addresses.map(_ => "451").join(" ")
     expect checkpoint().at - since.at < 600_000
+  })
+}
+
+// Sends a letter to a crowd in which those marked true have a mailbox that hangs. A scene stalls
+// only one path, so those mailboxes all have a link to one file, which their quotas need measured.
+fn post_to_crowd(hangs: [Bool], check: fn(Text)) {
+  addresses = List.filled_by(hangs.size, i => "user{i}@x.test")
+  entries = addresses.map(address => "\{\"address\": \"{address}\", \"quota_bytes\": 1000}")
+  crowd = `{"owners": [` + entries.join(",") + "]}"
+  scenarios.run(main, settings: arguments, files: [("config.json", crowd)], () => {
+    write_file("stuck", "")
+    main_host().run_function(() => {
+      for i, address in addresses {
+        io.make_folders("mail/{address}/cur")
+        if hangs[i] {
+          file_details.make_hard_link("stuck", "mail/{address}/cur/1.a.b")
+        }
+      }
+    })
+
+    set_disk_fault(:stalled("stuck"), optional: true)
+    check(codes(post("", addresses.map(address => address[..]), letter)))
+  })
+}
+
+test "forty mailboxes that hang don't cost the next owner their copy" {
+  post_to_crowd(List.filled(40, true) + [false], replies => {
+    expect replies == "451 ".repeat(40) + "250" and inbox("user40").size == 1
   })
 }
 
