@@ -273,6 +273,16 @@ test "forty mailboxes that hang don't cost the next owner their copy" {
   })
 }
 
+test "however many mailboxes hang, and wherever they are, every other owner gets their copy" {
+  set_time_limit(120s)
+  (count, healthy_every) = each((9, 9), (40, 40), (100, 2), (100, 9), (100, 50), (1_000, 250))
+  hangs = List.filled_by(count, i => (i + 1) % healthy_every != 0)
+  post_to_crowd(hangs, replies => {
+    expect replies == hangs.map(it => if it { "451" } else { "250" }).join(" ")
+    expect paths_in("mail").count(path => path.contains("/new/")) == hangs.count(it => not it)
+  })
+}
+
 test "a shutdown waits for a delivery that has begun" {
   with_server(() => {
     set_disk_fault(:slow(3s))
