@@ -5,7 +5,6 @@
 - **Is a full mailbox a temporary failure?** Here it is (452), so the gateway keeps the mail while the owner makes room. Only a message that's larger than the whole quota is refused for good (552).
 - **How long is the quiet period?** Seven days, as RFC 3834 suggests, unless an owner's settings say otherwise.
 - **What if a crash forces a choice?** Mail may then arrive twice, but is never lost. An away notice may be lost, but is never repeated.
-- **Must rule 3 hold however many mailboxes hang?** Today it doesn't. A message's copies are written 8 at a time, and each may hang for 2 minutes. So 40 hung mailboxes use up its 9 minutes, and the recipients after them get 451. A gateway that sends at most 40 recipients at a time avoids that.
 - **Is someone who writes through a forwarder the same sender?** Here they are, since a notice to the forwarder's SRS address reaches the same person.
 
 ## Rules that must always hold
@@ -25,6 +24,7 @@
 - A command may end with LF alone, but in a message only CR LF ends a line. A bare CR or LF is stored as it came.
 - An unknown command before LHLO closes the connection, and so does a command of over 4,096 bytes.
 - A client may be silent for 5 minutes, and may take 10 to send a message.
+- A message's copies are written 8 at a time. If that falls behind, as when mailboxes hang, the rest start anyway, spread over 6 minutes.
 - A copy gets 451 if it waits 30 seconds for other deliveries to its mailbox, takes 2 minutes on the disk, or isn't stored 9 minutes after the message arrived.
 - A shutdown waits for a delivery that has begun, and for its replies.
 

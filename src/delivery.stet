@@ -1,6 +1,7 @@
 // Puts a message in its recipients' mailboxes.
 import cores
 import io
+import semaphore
 import tasks
 import time
 import server/slots
@@ -11,10 +12,16 @@ import ./outcomes { Outcome, Receipt }
 import ./quota
 import ./site { Site }
 
-// How many of a message's copies are written at once, so that their syncs overlap.
+// How many of a message's copies are written at once, so that their syncs overlap. More are only
+// if they'd otherwise start too late.
 pub const max_copies_at_once = 8
 
+// Every copy has started by then, which leaves it time to wait for its mailbox and for the disk.
+const latest_start = 6m
+
 const max_wait_for_mailbox = 30s
+
+shared port Writers = semaphore.Semaphore
 
 // Returns a receipt for each owner. Whatever happens to one copy, the others are still tried.
 pub fn deliver(site: Site, envelope: Envelope, message: [u8]) -> List<Receipt> {
@@ -42,9 +49,23 @@ pub fn deliver(site: Site, envelope: Envelope, message: [u8]) -> List<Receipt> {
   claim never uses files except [deliver_copy]
 
   recipients = outcomes.one_for_each_owner(envelope.recipients)
-  tasks.map(recipients, max_tasks: max_copies_at_once, recipient => {
-    Receipt { owner: recipient.owner, outcome: deliver_copy(site, envelope, recipient, message) }
-  })
+  with Writers = semaphore.Semaphore.new(max_copies_at_once) {
+    tasks.map_index(recipients.size, at => {
+      // Mailboxes that hang may hold every permit, so a copy goes ahead without one when its time
+      // comes. Those times are spread out, or a disk that's only slow would be swamped.
+      patience = latest_start * at / recipients.size
+      recipient = recipients[at]
+      outcome = semaphore.with_permit(
+        Writers,
+        patience,
+        () => deliver_copy(site, envelope, recipient, message),
+      ) catch _ {
+        deliver_copy(site, envelope, recipient, message)
+      }
+
+      Receipt { owner: recipient.owner, outcome }
+    })
+  }
 }
 
 spec fn became_of_copy(owner: OwnerName, outcome: Outcome) -> Bool {

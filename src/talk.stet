@@ -25,7 +25,9 @@ pub fn options(site: Site) -> listener.Options {
     request_read_timeout: 10m,
     shutdown_timeout: 10s,
     files_per_connection: 3 * delivery.max_copies_at_once,  // A move opens a file and two folders.
-    memory_per_connection: 2 * site.max_message_bytes + (2 << 20),  // A list doubles as it grows.
+
+    // A list doubles as it grows, and each of up to 1,000 copies has a task.
+    memory_per_connection: 2 * site.max_message_bytes + (4 << 20),
   }
 }
 
