@@ -57,7 +57,7 @@ It's read at startup, so restart the server after a change.
 | `owners[].away.text`, `subject` | What the notice says. The subject is "Auto: I'm away" by default. |
 | `owners[].away.from`, `until` | Optional times, such as `2027-07-01T00:00:00+02:00`. |
 | `owners[].away.quiet_days` | From 1 to 365, and 7 by default. |
-| `aliases` | Each leads to one owner or to another alias. A `+tag` on any address is ignored, unless the address is listed with that tag. |
+| `aliases` | Each leads to one owner or to another alias. A tag is everything from the first `+`. It's ignored, unless the address is listed with that whole tag. |
 
 A notice is due if the message was stored, isn't automatic, names one of the owner's addresses in To, Cc or Bcc (or their Resent- forms), and its sender has had no notice from that owner within the quiet period. NOTES.md has the finer rules, and the open questions.
 
@@ -65,8 +65,8 @@ A notice is due if the message was stored, isn't automatic, names one of the own
 The numbers are those of the rules in NOTES.md. The proofs are about calls that don't panic, and take Stet's libraries at their word.
 
 **Replies (1, 3).** A message's recipients are exactly those that RCPT accepted, in order, and RCPT accepts any address that leads to an owner, up to 1,000. Unless the connection fails, the final replies that are sent match them in number and order. Each tells what became of that owner's own copy, or that the message was too large. An error in one copy becomes that copy's outcome, and isn't passed on to the others.
-- Parsing commands, decoding the message and wording a reply are only tested.
-- No proof is about time. That hung mailboxes don't cost the others their copies is only tested.
+- Parsing commands, the loop that answers them, decoding the message and wording a reply are only tested.
+- Measuring a mailbox, and writing and moving a message, always happen inside the guard against a hung disk. But no proof is about time, so that hung mailboxes don't cost the others their copies is only tested.
 
 **Copies (2, 4, 5).** Each owner gets one attempt, in their own folder and against the quota that the config gives them. It publishes at most one file, and gives a 250 only after a durable move from that folder's tmp/ to its new/. A copy is written only if it fits beside the mailbox's measured size, and is refused for space only if it doesn't.
 - Spelling out a path, writing a file's bytes, measuring a mailbox and taking turns at it are only tested.
@@ -81,13 +81,14 @@ The numbers are those of the rules in NOTES.md. The proofs are about calls that 
 **Quiet periods (7).** A notice is published only after the store has saved the start of a quiet period for that owner and that sender's key, at the store's own time. The record allows another exactly when the owner's `quiet_days` have passed, and forgets nothing within a year. The store also checks each date and removal at run time.
 - Giving all of a sender's addresses one key is only tested.
 
-**Notices that are due.** A notice is tried for exactly those owners who got a personal message, are away, are named in its header and didn't send it. A first-time sender is due one, unless the owner already has 100,000 on record. One that's due is put in the outbox, unless the sender's address isn't safe to write to, or the disk or the store fails.
+**Notices that are due.** Once the final replies have been sent, a notice is tried for exactly those owners who got a personal message, are away, are named in its header and didn't send it. A first-time sender is due one, unless the owner already has 100,000 on record. One that's due is put in the outbox, unless the sender's address isn't safe to write to, or the disk or the store fails.
 - Reading whom a header names, and the notice's text, are only tested.
 
 ## What's tested
 - src/model.tests draws whole configs and conversations, with two gateways, stray commands, a broken mailbox, restarts and changes of the clock. It compares every reply, mailbox and notice with a plain model.
 - Senders and robots are tried in every mix of case, quotes, final dot, tag and up to two signatures, and senders through an alias too. Each robot's name, mark and addressee field has a test.
 - Simulations crash the server, cut the power, fill or hang the disk and race clients, and check that confirmed mail is kept whole, that quotas hold and that no notice is repeated.
+- A mailbox or the outbox is hung after each sync of a delivery, and up to 996 of a message's mailboxes at once. A mailbox is measured with links and strays in it, and while a reader moves a message.
 - test/run.py drives the built server at its largest sizes.
 
 A hang in the system call that renames a message, or in a write under `--data`, stops the whole server until it ends (see NOTES.md). A scene can't hang the removal of a draft, so that was only tried by hand.
