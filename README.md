@@ -66,7 +66,7 @@ The numbers are those of the rules in NOTES.md. The proofs are about calls that 
 
 **Replies (1, 3).** A message's recipients are exactly those that RCPT accepted, in order, and RCPT accepts any address that leads to an owner, up to 1,000. Unless the connection fails, the final replies that are sent match them in number and order. Each tells what became of that owner's own copy, or that the message was too large. An error in one copy becomes that copy's outcome, and isn't passed on to the others.
 - Parsing commands, the loop that answers them, decoding the message and wording a reply are only tested.
-- Measuring a mailbox, and writing and moving a message, always happen inside the guard against a hung disk. But no proof is about time, so that hung mailboxes don't cost the others their copies is only tested.
+- Measuring a mailbox, and writing and moving a message, always go through the function that gives up on a hung disk. But no proof is about time. That hung mailboxes don't cost the others their copies is only tested.
 
 **Copies (2, 4, 5).** Each owner gets one attempt, in their own folder and against the quota that the config gives them. It publishes at most one file, and gives a 250 only after a durable move from that folder's tmp/ to its new/. A copy is written only if it fits beside the mailbox's measured size, and is refused for space only if it doesn't.
 - Spelling out a path, writing a file's bytes, measuring a mailbox and taking turns at it are only tested.
