@@ -1,17 +1,8 @@
 # Notes
 
 ## Open questions about the spec
-- **May an alias name several people?** Not here. LMTP has one reply for the alias, so if one member were full, either that member would lose the mail or the others would get it again at each retry. Expand groups at the gateway.
-- **Is a full mailbox a temporary failure?** Here it is (452), so the gateway keeps the mail while the owner makes room. Only a message that's larger than the whole quota is refused for good (552).
-- **How long is the quiet period?** Seven days, as RFC 3834 suggests, unless an owner's settings say otherwise.
-- **What if a crash forces a choice?** Mail may then arrive twice, but is never lost. An away notice may be lost, but is never repeated. The same goes for a disk that fails at the last step: a copy may be stored and still get 451, and a notice may start its quiet period and never reach the outbox.
-- **Must rule 3 hold if a disk hangs at the very worst moment?** Today it doesn't. If it hangs in the system call that renames a message, or in a write under `--data`, the whole server waits. Stet makes those calls on the main thread, and the rename could be moved off it only by giving up the file limits in package.stet.
-- **Where does a tag begin, if a listed address has a plus sign?** At the first plus sign, as in Postfix. So if ann@ and ann+kid@ are two owners, mail to ann+kid+shop@ goes to Ann. The alternative is that the longest listed address wins.
-- **Is it one message if the gateway sends it in two transactions?** Not here, so an owner with an address in each gets two copies. Have the gateway keep a message's recipients together. The alternative is to drop a repeated Message-ID, which can lose mail.
-- **May a flood of senders silence an owner's notices?** Here 100,000 do, for up to a year, though the other owners aren't affected. The alternative is to forget a sender once the quiet period is over, so that lengthening it later wouldn't cover them.
-- **Which robots and signatures should be known?** No list has them all. These still get a notice if their header has no mark: root@, noreply2@, a robot that's named only in Sender, and mail with a sender whose header says `Return-Path: <>`. The old BATV forms prvs=NAME=HASH and prvs=NAME/HASH get one for each hash.
-- **Should a quiet period follow a sender who becomes an alias?** Here it doesn't. If a new config changes which owner an address leads to, that address counts as another sender, and may get a second notice.
-- **Is someone who writes through a forwarder the same sender?** Here they are, since a notice to the forwarder's SRS address reaches the same person.
+- **Is a rule's `from` malformed if it has no domain?** Here it is, since `"from": "bank.test"` is most likely a slip for `@bank.test`. So no rule can name an author such as a bare MAILER-DAEMON.
+- **Does the tag `+inbox` pick the inbox?** Here it does, as INBOX is the inbox's name, so a later recipient's tag isn't tried. The alternative is to pass over it.
 
 ## Rules that must always hold
 1. Every accepted recipient gets exactly one final reply, in the order they were accepted, and it's about that recipient's own mailbox.
@@ -21,11 +12,17 @@
 5. A delivery never takes my mailbox over its quota, and mail that fits isn't refused as too much.
 6. My away notice never answers automatic mail.
 7. Nobody gets my away notice twice within the quiet period.
+8. Filing only chooses where in my own mailbox my copy goes. No rule or broken folder loses it or doubles it.
+9. Nothing that a sender writes can make a folder that no rule names, or put mail outside my mailbox.
+10. The first rule that matches decides, and nobody else's own rules affect my mail.
 
 ## Other rules
 ### The protocol
 - The mailbox is weighed when the message has arrived, so RCPT accepts an owner whose mailbox is full.
 - A recipient that's given twice is accepted twice, and gets two final replies and one copy.
+- Each transaction is a message of its own. If the gateway splits a message's recipients over two, an owner with an address in each gets two copies.
+- An alias names one owner, so expand groups at the gateway.
+- A tag begins at the first plus sign, even if a listed address has one. So if ann@ and ann+kid@ are two owners, mail to ann+kid+shop@ goes to Ann.
 - Addresses are ASCII, of up to 512 bytes. Case, quotes, a source route and a domain's final dot make no difference.
 - A command may end with LF alone, but in a message only CR LF ends a line. A bare CR or LF is stored as it came.
 - An unknown command before LHLO closes the connection, and so does a command of over 4,096 bytes.
@@ -36,17 +33,36 @@
 
 ### Mailboxes
 - A copy begins with Return-Path, Delivered-To, X-Original-To and Received, which count toward the quota. X-Original-To has the first address that led to the owner, with its tag.
+- A full mailbox gets 452, so the gateway keeps the mail. Only a message that's larger than the whole quota is refused for good, with 552.
 - A quota counts the files in new/ and cur/, and in those of subfolders such as .Sent. A size in a file's name (`,S=`) is trusted, and links aren't followed.
 - A mailbox is measured until two totals in a row agree, or else the largest of four counts. So one move by a mail reader can't change the answer, though a run of them still could.
 - A mailbox that's a link to somewhere else gets 451, and so does one whose own new/, cur/ or tmp/ is.
-- A draft that a crash left in tmp/ is removed once it's 36 hours old, at the next start or daily sweep.
+- A draft that a crash left in tmp/, or in a folder's tmp/, is removed once it's 36 hours old, at the next start or daily sweep.
+
+### Filing
+- A rule matches if all its conditions hold, so one with none matches everything. The owner's rules are tried first, then everyone's, then tags, and what's left goes to the inbox.
+- A header line is unreadable if it's neither a field nor an indented continuation of one. Conditions see nothing from there on, and nothing past 256 KiB, not even a word that the limit cuts in two.
+- Mail is spam if the first word of any X-Spam-Flag, X-Spam or X-Spam-Status is "yes". Spaces, commas, semicolons and comments come between words.
+- `from` reads each address in From as it's written, with any signature, and skips those that aren't ASCII. `list` reads the last pair of angle brackets that isn't in a comment.
+- A tag picks only a real folder whose name a rule could give, and never a link. It's the tag of an accepted recipient, even one that's listed with that tag, and never that of an alias's target.
+- A rule's folder is spelled exactly, so `Sales` isn't `.sales`. `Lists/Go` doesn't make `Lists`. A folder that lacks new/, cur/ or tmp/ is given them.
+- If a folder can't be made or written in, that's logged and the copy goes to the inbox. A disk that hangs, or fails at the last step, gives 451.
+- A mailbox that gets 451 for its own new/, cur/ or tmp/ gets it for filed mail too. So does one with a quota and a folder that can't be read, since it can't be measured.
+- The server doesn't start if a rule has a missing or bad folder, an unknown field, an empty or malformed condition, or a `to` that leads to no owner or, in an owner's rule, to someone else. A null is malformed, and so is a `list` with spaces or angle brackets.
 
 ### Away notices
-- A message counts as automatic if it has no sender, a sender with no domain, a robot's name as its sender or in From (such as mailer-daemon, noreply, owner-x or x-request, even with dots or underscores for hyphens, or behind a signature), or a mark in its header (such as Auto-Submitted, Precedence: bulk, List-Id or X-Spam-Flag). src/automatic.stet has the whole lists. So does one whose header is over 256 KiB or can't all be read, or whose From has no address or one that can't be read.
+- A message counts as automatic if it has no sender, a sender with no domain, a robot's name as its sender or in From (such as mailer-daemon, noreply, owner-x or x-request, even with dots or underscores for hyphens, or behind a signature), or a mark in its header (such as Auto-Submitted, Precedence: bulk, List-Id or X-Spam-Flag). src/automatic.stet has the whole lists. So does spam, with or without rules, and a message whose header is over 256 KiB or can't all be read, or whose From has no address or one that can't be read.
+- Mail that's decided by a rule with `"notice": false` gets no notice from that owner and starts no quiet period, even if its folder is broken.
 - There's no notice for the owner's own mail, or for a sender whose address a relay could take for a route, as with `%` or `!`, or refuse, as one of over 254 bytes.
 - A notice goes to the envelope's sender (less a final dot or needless backslashes), comes from the owner's own address and not from an alias, and quotes nothing but the message's id.
-- Addresses are one sender if they differ only in a tag or in signatures (prvs, msprvs1, btv1, SRS0, SRS1 or a +SRS tag), or if they lead to the same owner here once the signatures are off. A forwarder's own name doesn't count, even if it's an owner's or a robot's.
-- A quiet period runs from the last notice, even into the owner's next time away. Setting the clock back lengthens it.
+- Addresses are one sender if they differ only in a tag or in signatures (prvs, msprvs1, btv1, SRS0, SRS1 or a +SRS tag), or if they lead to the same owner here once the signatures are off. So someone who writes through a forwarder is the same sender. The forwarder's own name doesn't count, even if it's an owner's or a robot's.
+- A quiet period is seven days unless the owner's settings say otherwise. It runs from the last notice, even into the owner's next time away. Setting the clock back lengthens it.
 - A notice is remembered for a year. An owner who has answered 100,000 senders in that time answers no new ones until some are forgotten.
 - A notice that can't be written is logged, and isn't tried again until the sender's next message. If only its move into new/ failed, that's after the quiet period.
 - A connection's next command waits for the last message's notices, which is minutes if the outbox hangs.
+
+### Limits
+- After a crash, mail may arrive twice, but is never lost. An away notice may be lost, but is never repeated. The same goes for a disk that fails at the last step: a copy may be stored and still get 451, and a notice may start its quiet period and never reach the outbox.
+- Rule 3 doesn't cover a disk that hangs in the system call that renames a message, or in a write under `--data`. The whole server then waits, since Stet makes those calls on the main thread.
+- These robots get a notice if their header has no mark: root@, noreply2@, one that's named only in Sender, and mail with a sender whose header says `Return-Path: <>`. The old BATV forms prvs=NAME=HASH and prvs=NAME/HASH get one for each hash.
+- If a new config changes which owner an address leads to, that address counts as another sender, and may get a second notice.
