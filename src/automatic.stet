@@ -2,7 +2,7 @@
 // it's automatic, since a missing away notice does less harm than a mail loop.
 import extra/mime
 import ./address { Address }
-import ./signs { belongs_to_robot, blanked, marks_automatic, open_comments }
+import ./signs { belongs_to_robot, blanked, marks_automatic, marks_spam, open_comments }
 
 // Reading a header takes many times its size in memory, and no person's is this large.
 const max_header_size = 256 << 10
@@ -91,6 +91,8 @@ fn is_marked_automatic(headers: mime.Headers) -> Bool {
 fn is_mark(field: Str, value: [u8]) -> Bool {
   claim result == marks_automatic(field, value)
 
+  if is_spam_mark(field, value) { return true }
+
   name = field.lower_ascii()
   plain = without_comments(value.lower_ascii())
   words = plain.words().list()
@@ -104,6 +106,15 @@ fn is_mark(field: Str, value: [u8]) -> Bool {
     "x-autoreply" | "x-autorespond" | "x-failed-recipients" | "mailing-list" => true
     else => name.starts_with("list-")
   }
+}
+
+// Whether a field is the gateway's verdict that the message is spam, as in "Yes, score=9".
+pub fn is_spam_mark(field: Str, value: [u8]) -> Bool {
+  claim result == marks_spam(field, value)
+
+  if field.lower_ascii() is not ("x-spam-flag" | "x-spam" | "x-spam-status") { return false }
+  plain = without_comments(value.lower_ascii())
+  plain.words().list() is ["yes", ..]
 }
 
 // Puts spaces in place of a value's separators and its comments, which may be nested.

@@ -95,6 +95,10 @@ test "a header can mark a message as automatic" {
     "X-Auto-Response-Suppress: DR,OOF",
     "X-Autoreply: yes",
     "X-Spam-Flag: YES",
+    "X-Spam-Flag: maybe, yes",
+    "X-Spam: Yes",
+    "X-Spam-Status: Yes, score=9",
+    "X-Spam-Status: No\nX-Spam-Status:\n\tYes,score=9",
     "Content-Type: Multipart/Report; report-type=delivery-status",
     "Content-Type: multipart / report",
     "Content-Type: text/plain\nContent-Type: multipart/report",
@@ -122,6 +126,9 @@ test "headers that only look like marks don't count, and nor does the body" {
     "Precedence: first-class",
     "X-Auto-Response-Suppress: DR, RN",
     "X-Spam-Flag: NO",
+    "X-Spam: yesterday",
+    "X-Spam-Status: No, tests=BAYES_00, yes",
+    "X-Spam-Report: Yes",
     "Subject: Auto-Submitted: auto-replied",
     "Subject: Hi\n\nAuto-Submitted: auto-replied",
   )

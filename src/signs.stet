@@ -29,7 +29,8 @@ spec fn has_word(name: [u8], word: [u8]) -> Bool {
 pub spec fn marks_automatic(field: [u8], value: [u8]) -> Bool {
   name = field.lower_ascii()
   words = blanked(value.lower_ascii()).word_list()
-  name.starts_with("list-")
+  marks_spam(field, value)
+    or name.starts_with("list-")
     or name == "mailing-list"
     or name == "x-autoreply"
     or name == "x-autorespond"
@@ -42,6 +43,14 @@ pub spec fn marks_automatic(field: [u8], value: [u8]) -> Bool {
       and any word in words { word == "all" or word == "oof" or word == "autoreply" })
     or (name == "x-spam-flag" and any word in words { word == "yes" })
     or (name == "content-type" and words.size > 0 and words[0] == "multipart/report")
+}
+
+pub spec fn marks_spam(field: [u8], value: [u8]) -> Bool {
+  name = field.lower_ascii()
+  words = blanked(value.lower_ascii()).word_list()
+  (name == "x-spam-flag" or name == "x-spam" or name == "x-spam-status")
+    and words.size > 0
+    and words[0] == "yes"
 }
 
 // A field's value, with a space for each comma, semicolon and byte of a comment.
