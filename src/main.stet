@@ -13,6 +13,7 @@ import server/saved_state
 import ./address { HostName }
 import ./config { Config }
 import ./directory { Directory, Mistake }
+import ./filing { BadRule, Rulebook }
 import ./history { database }
 import ./housekeeping
 import ./site { MessageLimit, Site }
@@ -37,7 +38,7 @@ claim before io.rename(_) inside maildir.unless_hung { true }
 
 data Options is cli.Cli {
   listen: net.Address,                           // where the gateway connects
-  config: cli.File,                              // the JSON file of owners and aliases
+  config: cli.File,                              // the JSON file of owners, aliases and rules
   mail: cli.File,                                // the folder that has a Maildir for each owner
   outbox: cli.File,                              // the Maildir that away notices are written to
   data: cli.File,                                // the folder that records who has had a notice
@@ -46,14 +47,20 @@ data Options is cli.Cli {
 }
 
 fn load_site(options: Options) -> Site {
-  directory = Directory(settings.json_file<Config>(options.config.path())) catch Mistake(e) {
+  written = settings.json_file<Config>(options.config.path())
+  directory = Directory(written) catch Mistake(e) {
     fail server_config.exit_error(2, "{options.config}: {e.address} {e.problem.words}")
+  }
+
+  rulebook = Rulebook(written, directory) catch BadRule(e) {
+    fail server_config.exit_error(2, "{options.config}: {e.sentence()}")
   }
 
   Site {
     hostname: options.hostname,
     max_message_bytes: options.max_message_bytes,
     directory,
+    rulebook,
     mail_folder: options.mail.path(),
     outbox: options.outbox.path(),
   }

@@ -1,6 +1,7 @@
 // What the operator has set up. It's read once, as the server starts.
 import ./address { HostName }
 import ./directory { Directory, OwnerName }
+import ./filing { Rulebook }
 
 // A message is held in memory while it's delivered.
 pub type MessageLimit = Int where 1 <= it <= 1 << 30
@@ -9,6 +10,7 @@ pub data Site {
   hostname: HostName,
   max_message_bytes: MessageLimit,
   directory: Directory,
+  rulebook: Rulebook,
   mail_folder: Path,
   outbox: Path,
 }

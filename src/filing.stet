@@ -1,0 +1,59 @@
+// Everyone's rules for filing mail.
+import json { RawJson }
+import ./address { Address }
+import ./config { Config, RuleConfig }
+import ./directory { Directory, OwnerName }
+import ./rule { Flaw, Rule }
+
+pub type Rulebook { own: Map<OwnerName, List<Rule>>, common: List<Rule> }
+
+// A mistake in a rule, which is counted from 1 in its owner's list, or else in everyone's.
+pub data BadRule { owner: OwnerName?, number: Int, flaw: Flaw }
+
+pub fn BadRule.sentence(self) -> LogLine {
+  whose = if @owner is some(name) { Text(name) } else { "everyone" }
+  "rule {@number} for {whose} {@flaw.words()}"
+}
+
+// `directory` is the one that was made from these settings.
+pub fn Rulebook.new(settings: Config, directory: Directory) -> Rulebook fails BadRule {
+  var own = Map<OwnerName, List<Rule>>()
+  for entry in settings.owners {
+    name = owner_at(entry.address, directory) else panic("an owner's address leads to them")
+    own[name] = read_rules(entry.rules, name, directory)
+  }
+
+  Rulebook { own, common: read_rules(settings.rules, none, directory) }
+}
+
+fn owner_at(address: Str, directory: Directory) -> OwnerName? {
+  directory.resolve(try Address.parse(address))
+}
+
+fn read_rules(written: [RawJson], owner: OwnerName?, directory: Directory) -> List<Rule>
+    fails BadRule {
+  var rules = List<Rule>()
+  for at, source in written {
+    rule = read_rule(source, owner, directory) catch flaw {
+      fail BadRule { owner, number: at + 1, flaw }
+    }
+
+    rules.push(rule)
+  }
+
+  rules
+}
+
+fn read_rule(source: RawJson, owner: OwnerName?, directory: Directory) -> Rule fails Flaw {
+  // The strict reader's own words would give a line number that's counted from the rule's start.
+  entry = json.decode<RuleConfig>(source.text()) catch e { fail Flaw.unreadable(e) }
+  _ = json.decode_strict<RuleConfig>(source.text()) catch e { fail Flaw.unknown_field(e.path) }
+
+  rule = Rule(entry)
+  if entry.to is some(address) {
+    reached = owner_at(address, directory) else fail Flaw.to_nobody
+    if owner is some(name) and name != reached { fail Flaw.to_someone_else }
+  }
+
+  rule
+}
