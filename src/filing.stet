@@ -1,11 +1,17 @@
-// Everyone's rules for filing mail.
+// Everyone's rules for filing mail, and where they send each owner's copy. Nothing here waits.
 import json { RawJson }
 import ./address { Address }
 import ./config { Config, RuleConfig }
 import ./directory { Directory, OwnerName }
+import ./envelope { Recipient }
+import ./folder { FolderName }
+import ./header { Header }
 import ./rule { Flaw, Rule }
 
 pub type Rulebook { own: Map<OwnerName, List<Rule>>, common: List<Rule> }
+
+// Where in its owner's mailbox a copy should go.
+pub type Place = inbox | folder(FolderName)
 
 // A mistake in a rule, which is counted from 1 in its owner's list, or else in everyone's.
 pub data BadRule { owner: OwnerName?, number: Int, flaw: Flaw }
@@ -56,4 +62,22 @@ fn read_rule(source: RawJson, owner: OwnerName?, directory: Directory) -> Rule f
   }
 
   rule
+}
+
+pub fn Rulebook.has_rules_for(self, owner: OwnerName) -> Bool {
+  not (@rules_of(owner).is_empty() and @common.is_empty())
+}
+
+pub fn Rulebook.decide(self, owner: OwnerName, recipients: [Recipient], header: Header) -> Place {
+  if not @has_rules_for(owner) { return :inbox }
+
+  addresses = recipients.filter(it => it.owner == owner).map(it => copy it.address)
+  rule = @rules_of(owner).first_where(it => it.matches(addresses, header))
+    else @common.first_where(it => it.matches(addresses, header))
+    else return :inbox
+  if folder.is_inbox(rule.folder) { :inbox } else { :folder(rule.folder) }
+}
+
+fn Rulebook.rules_of(self, owner: OwnerName) -> [Rule] {
+  @own.get(owner) else panic("the name came from the directory")
 }

@@ -4,6 +4,79 @@ import ./scenes { arguments }
 
 with scenarios
 
+// ## Deciding
+
+// Where Ann's copy goes. The rules have ' for ".
+fn place_for(
+  anns: Str,
+  fields: Str = "",
+  to: [Str] = ["ann@x.test"],
+  everyones: Str = "",
+) -> Place {
+  text = """
+    \{'owners': [\{'address': 'bob@x.test', 'rules': [\{'folder': 'Bob'}]},
+        \{'address': 'ann@x.test', 'rules': [{anns}]}],
+      'aliases': \{'sales@x.test': 'ann@x.test', 'orders@x.test': 'sales@x.test'},
+      'rules': [{everyones}]}
+    """
+  settings = json.decode<Config>(text.replace("'", `"`))
+  directory = Directory(settings)
+  recipients = to.map(written => {
+    address = Address.parse(written) else panic("it's an address")
+    Recipient { address, owner: directory.resolve(address) else panic("it has an owner") }
+  })
+
+  Rulebook(settings, directory).decide(OwnerName("ann@x.test"), recipients, Header.read(fields))
+}
+
+fn holds(conditions: Str, fields: Str = "", to: [Str] = ["ann@x.test"]) -> Bool {
+  place_for("\{{conditions}, 'folder': 'A'}", fields, to) == :folder("A")
+}
+
+test "`to` is any of the owner's recipients, as it was before aliases" {
+  expect holds("'to': 'Sales@X.test'", to: [
+    "ann@x.test",
+    each("sales@x.test", `"SALES+a"@x.test.`),
+  ])
+  expect not holds("'to': 'sales@x.test'", "To: sales@x.test", ["ann@x.test", "orders@x.test"])
+  expect not holds("'to': 'ann@x.test'", to: ["sales@x.test"])
+  expect ["ann+A@x.test", "ann@x.test", "ann+ab@x.test", "ann+a+b@x.test"].map(
+    address => holds("'to': 'ann+a@x.test'", to: [address])
+  ) == [true, false, false, false]
+
+  bobs_mail = `{'to': 'bob@x.test', 'folder': 'A'}`
+  expect place_for("", to: ["ann@x.test", "bob@x.test"], everyones: bobs_mail) is :inbox
+}
+
+test "`from` is an author's address, or exactly their domain" {
+  from = "From: a@z.test\nFrom: b@z.test, Kim <kim+work@Y.test>"
+  for author in ["KIM@y.test", "kim+work@y.test", "@y.TEST", "@y.test.", "a@z.test"] {
+    expect holds("'from': '{author}'", from)
+  }
+
+  for author in ["kim+home@y.test", "im@y.test", "@test", "@mail.y.test", "kim@z.test"] {
+    expect not holds("'from': '{author}'", from)
+  }
+}
+
+test "a rule matches only if all its conditions hold" {
+  (to, from, list) = (each("sales", "ann"), each("kim", "zed"), each("go.test", "ago.test"))
+  (subject, spam) = (each("Your BILL", "Hi"), each("no", "yes"))
+  expect holds(
+    "'to': 'sales@x.test', 'from': 'kim@y.test', 'list': 'Go.test', 'subject': 'r b', 'spam': false",
+    "From: {from}@y.test\nList-Id: <{list}>\nSubject: a\nSubject: {subject}\nX-Spam: {spam}\n",
+    ["{to}@x.test"],
+  ) == ([to, from, list, subject, spam] == ["sales", "kim", "go.test", "Your BILL", "no"])
+}
+
+test "the first match decides, with the owner's rules before everyone's" {
+  anns = `{'subject': 'a', 'folder': 'InBox'}, {'subject': 'b', 'folder': 'B'}`
+  everyones = `{'subject': 'c', 'folder': 'C'}, {'subject': 'd', 'folder': 'Inbox/D'}`
+  expect ["dcba", "dcb", "dc", "d", "e"].map(
+    it => place_for(anns, "Subject: {it}", everyones: everyones)
+  ) == [:inbox, :folder("B"), :folder("C"), :folder("Inbox/D"), :inbox]
+}
+
 // ## Mistakes
 
 // Returns what the server says as it refuses to start with these rules, which have ' for ".

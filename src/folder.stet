@@ -10,5 +10,7 @@ pub fn is_folder_name(name: Str) -> Bool {
     and not (name.starts_with("/") or name.ends_with("/") or name.contains("//"))
 }
 
+pub fn is_inbox(name: Str) -> Bool { name.lower_ascii() == "inbox" }
+
 expect is_folder_name(each("A", "Lists/Go", "All mail", "a-b_c/0/9", "x".repeat(200)))
 expect not is_folder_name(each("", "/", "/A", "A/", "A//B", "..", "A.B", "März", "x".repeat(201)))

@@ -3,6 +3,7 @@ import json
 import ./address { Address }
 import ./config { RuleConfig }
 import ./folder { FolderName }
+import ./header { Header }
 
 // The conditions are spelled as they're compared, with A to Z in lower case.
 pub data Rule {
@@ -64,4 +65,16 @@ fn author_key(text: Str) -> Text? {
 fn list_key(text: Str) -> Text? {
   if text.is_empty() or text.bytes.any(byte => byte <= ' ' or byte is '<' | '>') { return none }
   text.lower_ascii()
+}
+
+// `addresses` are the accepted recipients that lead to the owner whose copy this is.
+pub fn Rule.matches(self, addresses: [Address], header: Header) -> Bool {
+  if @spam is some(is_spam) and is_spam != header.is_spam { return false }
+  if @from is some(author) and not header.authors.has(author) { return false }
+  if @list is some(id) and not header.lists.has(id) { return false }
+  if @to is some(key) and not addresses.any(it => it.key() == key or it.untagged_key() == key) {
+    return false
+  }
+
+  if @subject is some(part) { header.subjects.any(it => it.contains(part)) } else { true }
 }
