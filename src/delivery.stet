@@ -7,6 +7,9 @@ import time
 import server/slots
 import ./directory { Owner, OwnerName }
 import ./envelope { Envelope, Recipient }
+import ./filing { Place }
+import ./folder { FolderName }
+import ./header { Header }
 import ./maildir
 import ./outcomes { Outcome, Receipt }
 import ./quota
@@ -49,21 +52,23 @@ pub fn deliver(site: Site, envelope: Envelope, message: [u8]) -> List<Receipt> {
   claim never uses files except [deliver_copy]
 
   recipients = outcomes.one_for_each_owner(envelope.recipients)
+
+  // Where nobody has rules, the header needn't be read.
+  has_rules = recipients.any(it => site.rulebook.has_rules_for(it.owner))
+  header = if has_rules { Header.read(message) } else { Header {} }
   with Writers = semaphore.Semaphore.new(max_copies_at_once) {
     tasks.map_index(recipients.size, at => {
       // Mailboxes that hang may hold every permit, so a copy goes ahead without one when its time
       // comes. Those times are spread out, or a disk that's only slow would be swamped.
       patience = latest_start * at / recipients.size
       recipient = recipients[at]
-      outcome = semaphore.with_permit(
+      semaphore.with_permit(
         Writers,
         patience,
-        () => deliver_copy(site, envelope, recipient, message),
+        () => decide_and_deliver(site, envelope, recipient, header, message),
       ) catch _ {
-        deliver_copy(site, envelope, recipient, message)
+        decide_and_deliver(site, envelope, recipient, header, message)
       }
-
-      Receipt { owner: recipient.owner, outcome }
     })
   }
 }
@@ -74,7 +79,28 @@ spec fn became_of_copy(owner: OwnerName, outcome: Outcome) -> Bool {
   }
 }
 
-fn deliver_copy(site: Site, envelope: Envelope, recipient: Recipient, message: [u8]) -> Outcome {
+// Each owner's rules are tried in their own turn, so that other clients are served in between.
+fn decide_and_deliver(
+  site: Site,
+  envelope: Envelope,
+  recipient: Recipient,
+  header: Header,
+  message: [u8],
+) -> Receipt {
+  place = site.rulebook.decide(recipient.owner, envelope.recipients, header)
+  Receipt {
+    owner: recipient.owner,
+    outcome: deliver_copy(site, envelope, recipient, message, place),
+  }
+}
+
+fn deliver_copy(
+  site: Site,
+  envelope: Envelope,
+  recipient: Recipient,
+  message: [u8],
+  place: Place,
+) -> Outcome {
   claim never fails
   claim if result is :stored { maildir.publish returned _ }
 
@@ -95,7 +121,7 @@ fn deliver_copy(site: Site, envelope: Envelope, recipient: Recipient, message: [
   head = trace_headers(site, envelope, recipient, Clock.now())
   mailbox = site.mailbox(owner.name)
   outcome = in_turn(owner, () => {
-    maildir.unless_hung(() => store_if_it_fits(mailbox, owner.quota, head, message))
+    maildir.unless_hung(() => store_if_it_fits(mailbox, owner.quota, head, message, place))
   }) catch e {
     Log.line("can't deliver to {owner.name}: {e}")
     return :not_saved
@@ -114,7 +140,13 @@ fn in_turn(owner: Owner, store: fn() -> Outcome fails io.Error | cores.Interrupt
   slots.run_when_free("mailbox {owner.name}", () => 1, max_wait_for_mailbox, store)
 }
 
-fn store_if_it_fits(mailbox: Path, limit: Size?, head: [u8], message: [u8]) -> Outcome {
+fn store_if_it_fits(
+  mailbox: Path,
+  limit: Size?,
+  head: [u8],
+  message: [u8],
+  place: Place,
+) -> Outcome {
   // Mail counts as stored only if it was published.
   claim if succeeds and result is :stored { maildir.publish returned _ }
   claim maildir.publish.calls.size <= 1
@@ -157,8 +189,31 @@ fn store_if_it_fits(mailbox: Path, limit: Size?, head: [u8], message: [u8]) -> O
     if quota.refusal(bytes, used, head.size + message.size) is some(outcome) { return outcome }
   }
 
+  if place is :folder(name) and store_in_folder(mailbox, name, head, message) { return :stored }
   maildir.publish(maildir.stage(mailbox, head, message))
   :stored
+}
+
+// Returns false if the folder can't be made or written in. No copy is left there.
+fn store_in_folder(mailbox: Path, name: FolderName, head: [u8], message: [u8]) -> Bool {
+  draft = maildir.stage_in(mailbox, name, head, message) catch e {
+    if e.reason is :busy or tasks.is_canceled() { fail e }  // The disk hangs.
+    log_broken_folder(mailbox, name, e)
+    return false
+  }
+
+  maildir.publish(draft) catch io.Error(e) {
+    // Only these say that new/ refused the file. After others it may be there, or have been read.
+    if e.reason is not (:denied | :cross_device) { fail e }
+    log_broken_folder(mailbox, name, e)
+    return false
+  }
+
+  true
+}
+
+fn log_broken_folder(mailbox: Path, name: FolderName, e: io.Error) {
+  Log.line("can't file in the folder {name} of {mailbox}, so the inbox is used: {e}")
 }
 
 // The headers that go above the message (RFC 5321, 4.4). They name no other recipient, since some

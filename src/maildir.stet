@@ -2,8 +2,10 @@
 // A mail reader later moves it to cur/.
 import codec
 import cores
+import file_details
 import io
 import tasks
+import ./folder { FolderName }
 
 const max_draft_age = 36h  // the usual one for a Maildir
 
@@ -47,7 +49,38 @@ pub fn stage(folder: Path, head: [u8], body: [u8]) -> Draft fails io.Error {
   }
 
   create(folder)
+  write_draft(folder, head, body)
+}
 
+// Lists/Go is the Maildir .Lists.Go, as in Maildir++.
+pub fn subfolder(mailbox: Path, name: FolderName) -> Path { "{mailbox}/.{name.replace("/", ".")}" }
+
+// Like `stage`, in one of a mailbox's subfolders.
+pub fn stage_in(mailbox: Path, name: FolderName, head: [u8], body: [u8]) -> Draft fails io.Error {
+  claim if succeeds {
+    result.is_in(subfolder(mailbox, name)) and io.stage_with(at: result.file) returned _
+  }
+
+  create(mailbox)
+  folder = subfolder(mailbox, name)
+  make_real_folder(folder)
+  for part in ["tmp", "cur", "new"] { make_real_folder("{folder}/{part}") }
+
+  // As in `create`, both levels are synced even if they were there.
+  io.sync_parent(folder)
+  io.sync_parent("{folder}/new")
+  write_draft(folder, head, body)
+}
+
+// Even a link that stays in the mailbox is refused, since a quota wouldn't count what's behind it.
+fn make_real_folder(path: Path) fails io.Error {
+  file_details.make_folder(path, 0o700, durable: false) catch e {
+    if e.reason is not :exists { fail e }
+    if not is_folder(path) { fail io.Error { path: path.display(), reason: :not_folder } }
+  }
+}
+
+fn write_draft(folder: Path, head: [u8], body: [u8]) -> Draft fails io.Error {
   // Readers take a message's size from S=, as Dovecot and Courier do.
   name = "{Clock.now().seconds()}.R{codec.hex(Random.bytes(16))}.lmtpd,S={head.size + body.size}"
   draft = Draft { file: in_tmp(folder, name), destination: in_new(folder, name) }

@@ -1,0 +1,225 @@
+// These tests run the real main, and look at which folders the mail ends up in.
+import file_details
+import io
+import tasks
+import server/scenarios {
+  checkpoint, main_host, power_loss, read_file, set_disk_fault, start, wait, write_file,
+}
+import ./main
+import ./scenes { arguments, codes, files_in, inbox, paths_in, post }
+
+with scenarios
+
+const owners = `
+  {
+    "owners": [
+      {"address": "ann@x.test", "away": {"text": "Away"}, "rules": [
+        {"from": "@bank.test", "folder": "inbox"},
+        {"to": "sales@x.test", "spam": false, "folder": "Sales"},
+        {"list": "go.lists.test", "folder": "Lists/Go"},
+        {"from": "kim@y.test", "subject": "März bill", "folder": "Bills"}
+      ]},
+      {"address": "bob@x.test", "quota_bytes": 1000}
+    ],
+    "aliases": {"sales@x.test": "ann@x.test", "orders@x.test": "sales@x.test"},
+    "rules": [{"spam": true, "folder": "Junk"}]
+  }
+  `
+
+fn with_server(scenario: fn()) {
+  scenarios.run(main.main, settings: arguments, files: [("config.json", owners)], scenario)
+}
+
+fn letter(fields: Str, from: Str = "zed@y.test") -> Text {
+  "From: {from}\nTo: ann@x.test\n{fields}\nHi\n"
+}
+
+const spam = letter("X-Spam: Yes\n")
+
+fn mail(message: Str, to: [Str] = ["ann@x.test"], connection: Str = "gateway") -> Text {
+  codes(post("zed@y.test", to, message, connection))
+}
+
+// Where each of this server's files is, such as "ann/new" or "bob/.Junk/new", in order.
+fn places() -> List<Text> {
+  paths_in("mail")
+    .filter(path => path.contains(".lmtpd,"))
+    .map(path => path.cut_last('/').0.trim_prefix("mail/").replace("@x.test", ""))
+    .sorted()
+}
+
+fn notices() -> Int { files_in("outbox/new").size }
+
+fn has_folder(path: Str) -> Bool { main_host().edit_disk(disk => disk.is_folder("mail/{path}")) }
+
+// ## Rules
+
+test "spam is filed for everyone whose own rules don't take it, and gets no notice" {
+  (from, anns) = each(
+    ("zed@y.test", "ann/.Junk/new"),
+    ("Bank <info@BANK.test>", "ann/new"),
+    ("info@mail.bank.test", "ann/.Junk/new"),
+  )
+  with_server(() => {
+    marks = "X-Spam-Flag: NO\nX-Spam-Status: Yes, score=9\n"
+    expect mail(letter(marks, from), ["sales@x.test", "bob@x.test"]) == "250 250"
+    expect places() == [anns, "bob/.Junk/new"] and notices() == 0
+  })
+}
+
+test "mail that the gateway found clean is in the inbox, and gets a notice" {
+  with_server(() => {
+    expect mail(letter("X-Spam-Status: No, tests=BAYES_00\n")) == "250"
+    expect places() == ["ann/new"] and notices() == 1
+  })
+}
+
+test "a list's folder is made when it's first needed, as a whole Maildir" {
+  with_server(() => {
+    expect mail(letter("List-Id: \"go.lists.test\" <ago.lists.test>\n")) == "250"
+    expect places() == ["ann/new"] and not has_folder("ann@x.test/.Lists.Go")
+
+    expect mail(letter("List-Id: Go talk <GO.lists.test>\n")) == "250"
+    expect places() == ["ann/.Lists.Go/new", "ann/new"]
+    expect ["tmp", "cur"].all(part => has_folder("ann@x.test/.Lists.Go/{part}"))
+  })
+}
+
+test "a rule reads the author's address and the decoded subject, and filed mail gets a notice" {
+  (from, place) =
+    each(("Kim <kim+work@y.test>", "ann/.Bills/new"), (`"kim@y.test" <zed@y.test>`, "ann/new"))
+  with_server(() => {
+    expect mail(letter("Subject: Your =?iso-8859-1?q?M=E4rz_BILL?=\n", from)) == "250"
+    expect places() == [place] and notices() == 1
+  })
+}
+
+test "a rule with no conditions takes all its owner's mail, and nobody else's" {
+  text = owners.replace("1000}", `1000, "rules": [{"folder": "All mail"}]}`)
+  scenarios.run(main.main, settings: arguments, files: [("config.json", text)], () => {
+    for message in [letter(""), spam] {
+      expect mail(message, ["bob@x.test", "ann@x.test"]) == "250 250"
+    }
+
+    expect places() == ["ann/.Junk/new", "ann/new", "bob/.All mail/new", "bob/.All mail/new"]
+  })
+}
+
+test "filed mail counts toward the quota, and makes no folder if it doesn't fit" {
+  // Bob's trace headers take 160 bytes.
+  with_server(() => {
+    expect mail("X-Spam: Yes\n\n{"x".repeat(1_001 - 174)}\n", ["bob@x.test"]) == "552"
+    expect not has_folder("bob@x.test/.Junk")
+
+    expect mail("X-Spam: Yes\n\n{"x".repeat(600 - 174)}\n", ["bob@x.test"]) == "250"
+    expect files_in("mail/bob@x.test/.Junk/new") is [filed] and filed.size == 600
+    expect mail("{"x".repeat(401 - 161)}\n", ["bob@x.test"]) == "452"
+    expect mail("{"x".repeat(400 - 161)}\n", ["bob@x.test"]) == "250"
+    expect inbox("bob") is [kept] and kept.size == 400
+  })
+}
+
+test "messages that arrive at once all go in the folder that they race to make" {
+  with_server(() => {
+    replies = simulate(only: [], () => {
+      tasks.map_index(3, i => mail(spam, connection: "gateway-{i}"))
+    })
+
+    expect replies == ["250", "250", "250"] and places() == List.filled<Text>(3, "ann/.Junk/new")
+  })
+}
+
+// ## Broken folders
+
+type Obstacle = file | link_to_bob | link_within | broken_link | read_only_folder
+
+fn Obstacle.put(self, path: Path) {
+  match self {
+    :file => io.save(path, "not a folder")
+    :link_to_bob => file_details.make_symlink("/here/mail/bob@x.test", path)
+    :link_within => file_details.make_symlink("shared", path)
+    :broken_link => file_details.make_symlink("gone", path)
+    :read_only_folder => file_details.make_folder(path, 0o500)
+  }
+}
+
+test "whatever is in the way of a folder, that's logged and the copy is in the inbox" {
+  (part, obstacle) = (each("", "new", "cur", "tmp"), each(Obstacle.all))
+  with_server(() => {
+    main_host().run_function(() => {
+      io.make_folders("mail/bob@x.test")
+      if part.is_empty() {
+        io.make_folders("mail/ann@x.test/shared")
+        obstacle.put("mail/ann@x.test/.Junk")
+      } else {
+        io.make_folders("mail/ann@x.test/.Junk/shared")
+        obstacle.put("mail/ann@x.test/.Junk/{part}")
+      }
+    })
+
+    since = checkpoint()
+    expect mail(spam) == "250"
+    if part == "cur" and obstacle is :read_only_folder {
+      expect places() == ["ann/.Junk/new"]  // A delivery writes nothing in cur/.
+    } else {
+      expect places() == ["ann/new"] and since.was_logged("folder Junk")
+    }
+
+    expect main_host().run_function(() => io.list_names("mail/bob@x.test")).is_empty()
+  })
+}
+
+test "a broken mailbox gets the same reply, whether or not its mail is filed" {
+  with_server(() => {
+    write_file("mail/ann@x.test/{each("new", "cur", "tmp")}", "not a folder")
+    expect mail(letter("")) == "451" and mail(spam) == "451" and places().is_empty()
+  })
+}
+
+// Syncs take a second each, so this tries a hang before each of them but the first.
+test "a folder whose disk hangs gives 451, and the inbox isn't tried" {
+  seconds = each(0..5)
+  with_server(() => {
+    write_file("mail/ann@x.test/.Junk/index", "")
+    since = checkpoint()
+    set_disk_fault(:slow(1s))
+    (reply, _) = tasks.all(
+      () => mail(spam),
+      () => {
+        wait(1s * seconds + 500ms)
+        set_disk_fault(:stalled("mail/ann@x.test/.Junk"), optional: true)
+        wait(5s)
+        expect mail(letter(""), ["bob@x.test"], "other") == "250"
+      },
+    )
+    set_disk_fault(:ok)
+    expect inbox("ann").is_empty() and not since.was_logged("folder Junk")
+    expect reply == "451"
+  })
+}
+
+test "a disk that fails at the last step gives 451, and the inbox isn't tried" {
+  with_server(() => {
+    expect mail(spam) == "250"
+    since = checkpoint()
+    set_disk_fault(:error_after(4))  // The mailbox and the folder take two syncs each.
+    expect mail(spam) == "451"
+    expect places() == ["ann/.Junk/new"] and not since.was_logged("folder Junk")
+  })
+}
+
+// This runs many times, with a crash, a power loss, a full disk or a failed sync at each step.
+test "whatever fails, confirmed mail is kept whole, and never in both the folder and the inbox" {
+  with_server(() => {
+    reply = simulate(() => mail(spam))
+    expect mail("X-Spam: Yes\n\nLater\n") == "250"
+    power_loss()
+    start([])
+
+    filed = files_in("mail/ann@x.test/.Junk/new")
+    expect filed.count(message => message.ends_with("Later\n")) == 1
+    copies = (filed + inbox("ann")).filter(message => not message.ends_with("Later\n"))
+    expect copies.size <= 1 and copies.all(message => message.ends_with(spam))
+    if reply == "250" { expect copies.size == 1 }
+  })
+}
