@@ -24,6 +24,7 @@ pub data RuleConfig {
   list: Text? = none,
   subject: Text? = none,
   spam: Bool? = none,
+  notice: Bool = true,
 }
 
 // If a null counted as no condition, its rule would take mail that it wasn't meant for.

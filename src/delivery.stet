@@ -87,11 +87,9 @@ fn decide_and_deliver(
   header: Header,
   message: [u8],
 ) -> Receipt {
-  place = site.rulebook.decide(recipient.owner, envelope.recipients, header)
-  Receipt {
-    owner: recipient.owner,
-    outcome: deliver_copy(site, envelope, recipient, message, place),
-  }
+  decision = site.rulebook.decide(recipient.owner, envelope.recipients, header)
+  outcome = deliver_copy(site, envelope, recipient, message, decision.place)
+  Receipt { owner: recipient.owner, outcome, allows_notice: decision.allows_notice }
 }
 
 fn deliver_copy(

@@ -13,6 +13,8 @@ pub type Rulebook { own: Map<OwnerName, List<Rule>>, common: List<Rule> }
 // Where in its owner's mailbox a copy should go.
 pub type Place = inbox | folder(FolderName)
 
+pub data Decision { place: Place, allows_notice: Bool = true }
+
 // A mistake in a rule, which is counted from 1 in its owner's list, or else in everyone's.
 pub data BadRule { owner: OwnerName?, number: Int, flaw: Flaw }
 
@@ -68,14 +70,20 @@ pub fn Rulebook.has_rules_for(self, owner: OwnerName) -> Bool {
   not (@rules_of(owner).is_empty() and @common.is_empty())
 }
 
-pub fn Rulebook.decide(self, owner: OwnerName, recipients: [Recipient], header: Header) -> Place {
-  if not @has_rules_for(owner) { return :inbox }
+pub fn Rulebook.decide(
+  self,
+  owner: OwnerName,
+  recipients: [Recipient],
+  header: Header,
+) -> Decision {
+  if not @has_rules_for(owner) { return Decision { place: :inbox } }
 
   addresses = recipients.filter(it => it.owner == owner).map(it => copy it.address)
   rule = @rules_of(owner).first_where(it => it.matches(addresses, header))
     else @common.first_where(it => it.matches(addresses, header))
-    else return :inbox
-  if folder.is_inbox(rule.folder) { :inbox } else { :folder(rule.folder) }
+    else return Decision { place: :inbox }
+  place: Place = if folder.is_inbox(rule.folder) { :inbox } else { :folder(rule.folder) }
+  Decision { place, allows_notice: rule.allows_notice }
 }
 
 fn Rulebook.rules_of(self, owner: OwnerName) -> [Rule] {

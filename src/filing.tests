@@ -26,7 +26,8 @@ fn place_for(
     Recipient { address, owner: directory.resolve(address) else panic("it has an owner") }
   })
 
-  Rulebook(settings, directory).decide(OwnerName("ann@x.test"), recipients, Header.read(fields))
+  Rulebook(settings, directory)
+    .decide(OwnerName("ann@x.test"), recipients, Header.read(fields)).place
 }
 
 fn holds(conditions: Str, fields: Str = "", to: [Str] = ["ann@x.test"]) -> Bool {
@@ -106,6 +107,7 @@ test "a bad rule stops the server, which says which one it is and why" {
     (`{'folder': 'A', 'subjet': 'a'}`, "unknown field, subjet"),
     (`{'folder': 'A', 'spam': 'yes'}`, "spam"),
     (`{'folder': 'A', 'subject': null}`, "subject"),
+    (`{'folder': 'A', 'notice': 'no'}`, "notice"),
     (`'A'`, "can't be read"),
     (`{'subject': '', 'folder': 'A'}`, "empty `subject`"),
     (`{'from': 'kim@', 'folder': 'A'}`, "`from`"),

@@ -15,7 +15,7 @@ const owners = `
     "owners": [
       {"address": "ann@x.test", "away": {"text": "Away"}, "rules": [
         {"from": "@bank.test", "folder": "inbox"},
-        {"to": "sales@x.test", "spam": false, "folder": "Sales"},
+        {"to": "sales@x.test", "spam": false, "folder": "Sales", "notice": false},
         {"list": "go.lists.test", "folder": "Lists/Go"},
         {"from": "kim@y.test", "subject": "März bill", "folder": "Bills"}
       ]},
@@ -126,6 +126,36 @@ test "messages that arrive at once all go in the folder that they race to make" 
     })
 
     expect replies == ["250", "250", "250"] and places() == List.filled<Text>(3, "ann/.Junk/new")
+  })
+}
+
+// ## Notices
+
+test "a rule that forbids a notice starts no quiet period" {
+  with_server(() => {
+    expect mail(letter(""), ["ann@x.test", "bob@x.test", "SALES+eu@x.test"]) == "250 250 250"
+    expect places() == ["ann/.Sales/new", "bob/new"] and notices() == 0
+    expect files_in("mail/ann@x.test") is [filed] and filed.contains("X-Original-To: ann@x.test\n")
+
+    expect mail(letter(""), ["orders@x.test"]) == "250"
+    expect inbox("ann").size == 1 and notices() == 1
+  })
+}
+
+test "a rule forbids a notice even if its folder is broken" {
+  with_server(() => {
+    write_file("mail/ann@x.test/.Sales", "not a folder")
+    expect mail(letter(""), ["sales@x.test"]) == "250"
+    expect places() == ["ann/new"] and notices() == 0
+  })
+}
+
+test "only the rule that decides can forbid a notice, and only for its own copy" {
+  text = owners.replace("1000}", `1000, "away": {"text": "Bob is away"}}`)
+  (from, count) = each(("zed@y.test", 1), ("info@bank.test", 2))
+  scenarios.run(main.main, settings: arguments, files: [("config.json", text)], () => {
+    expect mail(letter("Cc: bob@x.test\n", from), ["sales@x.test", "bob@x.test"]) == "250 250"
+    expect notices() == count and files_in("outbox/new").any(it => it.contains("Bob is away"))
   })
 }
 

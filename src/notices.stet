@@ -51,7 +51,8 @@ pub fn answer(site: Site, sender: Address?, message: [u8], receipts: [Receipt]) 
   answer_for_each(site, answering_owners(site.directory, receipts, mail, from, now), mail, from)
 }
 
-// The owner got the mail, is away, is named in its header and didn't send it.
+// The owner got the mail, is away, is named in its header and didn't send it, and the rule that
+// filed it doesn't forbid a notice.
 spec fn should_answer(
   directory: Directory,
   receipt: Receipt,
@@ -60,6 +61,7 @@ spec fn should_answer(
   now: Moment,
 ) -> Bool {
   receipt.outcome is :stored
+    and receipt.allows_notice
     and directory.away(receipt.owner) is some(away)
     and away.covers(now)
     and (any address in mail.addressees { directory.resolve(address) == receipt.owner })
@@ -94,6 +96,7 @@ fn answering_owners(
   var names = List<OwnerName>()
   for it in receipts {
     if arrived_while_away(directory, it, now)
+        and it.allows_notice
         and addressed.has(it.owner)
         and from != Text(it.owner) {
       names.push(it.owner)

@@ -15,8 +15,8 @@ pub table Outcome   | reply: Reply {
 // The gateway drops its own copy when it sees a 250, so only stored mail gets one.
 claim every outcome: Outcome { (outcome.reply.code < 400) == (outcome is :stored) }
 
-// What became of one owner's copy.
-pub data Receipt { owner: OwnerName, outcome: Outcome }
+// What became of one owner's copy, and whether the rule that filed it allows an away notice.
+pub data Receipt { owner: OwnerName, outcome: Outcome, allows_notice: Bool = true }
 
 // Returns the first recipient of each owner.
 pub fn one_for_each_owner(recipients: [Recipient]) -> List<Recipient> {

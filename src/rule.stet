@@ -13,6 +13,7 @@ pub data Rule {
   list: Text?,
   subject: Text?,
   spam: Bool?,
+  allows_notice: Bool,
 }
 
 pub type Flaw =
@@ -50,6 +51,7 @@ pub fn Rule.new(entry: RuleConfig) -> Rule fails Flaw {
     list: if entry.list is some(text) { list_key(text) else fail Flaw.bad_list } else { none },
     subject: entry.subject.map(text => text.lower_ascii()),
     spam: entry.spam,
+    allows_notice: entry.notice,
   }
 }
 
