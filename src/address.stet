@@ -62,6 +62,9 @@ pub fn Address.key(self) -> Text { joined(@local, @domain) }
 // The key without a tag, so ann+shop@example.org gives ann@example.org.
 pub fn Address.untagged_key(self) -> Text { joined(untagged(@local), @domain) }
 
+// All that follows the plus sign, so ann+shop+eu@example.org gives shop+eu.
+pub fn Address.tag(self) -> Str? { @local.strip_prefix("{untagged(@local)}+") }
+
 // Whose address this is, behind the signatures that servers put in a sender's address, which change
 // from day to day. Each server on the way may add one. The text stays as it was written.
 pub fn Address.unsigned(self) -> Address {

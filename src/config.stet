@@ -15,6 +15,7 @@ pub data OwnerConfig is Json {
   quota_bytes: Size? = none,
   away: Away? = none,
   rules: List<RawJson> = [],
+  file_by_tag: Bool = false,
 }
 
 pub data RuleConfig {

@@ -187,15 +187,37 @@ fn store_if_it_fits(
     if quota.refusal(bytes, used, head.size + message.size) is some(outcome) { return outcome }
   }
 
-  if place is :folder(name) and store_in_folder(mailbox, name, head, message) { return :stored }
-  maildir.publish(maildir.stage(mailbox, head, message))
+  is_filed = match place {
+    :inbox => false
+    :folder(name) => store_in_folder(mailbox, name, true, head, message)
+    :by_tag(tags) => tagged_folder(mailbox, tags) is some(name)
+      and store_in_folder(mailbox, name, false, head, message)
+  }
+
+  if not is_filed { maildir.publish(maildir.stage(mailbox, head, message)) }
   :stored
 }
 
+fn tagged_folder(mailbox: Path, tags: [Text]) -> FolderName? {
+  existing = maildir.subfolder_names(mailbox) catch e {
+    if is_hang(e) { fail e }
+    Log.line("can't list the folders of {mailbox}, so the inbox is used: {e}")
+    return none
+  }
+
+  folder.picked_by_tag(tags, existing)
+}
+
 // Returns false if the folder can't be made or written in. No copy is left there.
-fn store_in_folder(mailbox: Path, name: FolderName, head: [u8], message: [u8]) -> Bool {
-  draft = maildir.stage_in(mailbox, name, head, message) catch e {
-    if e.reason is :busy or tasks.is_canceled() { fail e }  // The disk hangs.
+fn store_in_folder(
+  mailbox: Path,
+  name: FolderName,
+  may_make: Bool,
+  head: [u8],
+  message: [u8],
+) -> Bool {
+  draft = maildir.stage_in(mailbox, name, may_make, head, message) catch e {
+    if is_hang(e) { fail e }
     log_broken_folder(mailbox, name, e)
     return false
   }
@@ -209,6 +231,8 @@ fn store_in_folder(mailbox: Path, name: FolderName, head: [u8], message: [u8]) -
 
   true
 }
+
+fn is_hang(e: io.Error) -> Bool { e.reason is :busy or tasks.is_canceled() }
 
 fn log_broken_folder(mailbox: Path, name: FolderName, e: io.Error) {
   Log.line("can't file in the folder {name} of {mailbox}, so the inbox is used: {e}")

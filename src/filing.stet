@@ -8,10 +8,12 @@ import ./folder { FolderName }
 import ./header { Header }
 import ./rule { Flaw, Rule }
 
-pub type Rulebook { own: Map<OwnerName, List<Rule>>, common: List<Rule> }
+pub type Rulebook { own: Map<OwnerName, OwnFiling>, common: List<Rule> }
 
-// Where in its owner's mailbox a copy should go.
-pub type Place = inbox | folder(FolderName)
+data OwnFiling { rules: List<Rule>, uses_tags: Bool }
+
+// Where in its owner's mailbox a copy should go. What tags pick depends on which folders exist.
+pub type Place = inbox | folder(FolderName) | by_tag(List<Text>)
 
 pub data Decision { place: Place, allows_notice: Bool = true }
 
@@ -25,10 +27,13 @@ pub fn BadRule.sentence(self) -> LogLine {
 
 // `directory` is the one that was made from these settings.
 pub fn Rulebook.new(settings: Config, directory: Directory) -> Rulebook fails BadRule {
-  var own = Map<OwnerName, List<Rule>>()
+  var own = Map<OwnerName, OwnFiling>()
   for entry in settings.owners {
     name = owner_at(entry.address, directory) else panic("an owner's address leads to them")
-    own[name] = read_rules(entry.rules, name, directory)
+    own[name] = OwnFiling {
+      rules: read_rules(entry.rules, name, directory),
+      uses_tags: entry.file_by_tag,
+    }
   }
 
   Rulebook { own, common: read_rules(settings.rules, none, directory) }
@@ -67,7 +72,7 @@ fn read_rule(source: RawJson, owner: OwnerName?, directory: Directory) -> Rule f
 }
 
 pub fn Rulebook.has_rules_for(self, owner: OwnerName) -> Bool {
-  not (@rules_of(owner).is_empty() and @common.is_empty())
+  not (@filing_of(owner).rules.is_empty() and @common.is_empty())
 }
 
 pub fn Rulebook.decide(
@@ -76,16 +81,21 @@ pub fn Rulebook.decide(
   recipients: [Recipient],
   header: Header,
 ) -> Decision {
-  if not @has_rules_for(owner) { return Decision { place: :inbox } }
+  own = @filing_of(owner)
+  if not (@has_rules_for(owner) or own.uses_tags) { return Decision { place: :inbox } }
 
   addresses = recipients.filter(it => it.owner == owner).map(it => copy it.address)
-  rule = @rules_of(owner).first_where(it => it.matches(addresses, header))
+  deciding = own.rules.first_where(it => it.matches(addresses, header))
     else @common.first_where(it => it.matches(addresses, header))
-    else return Decision { place: :inbox }
-  place: Place = if folder.is_inbox(rule.folder) { :inbox } else { :folder(rule.folder) }
-  Decision { place, allows_notice: rule.allows_notice }
+  if deciding is some(rule) {
+    place: Place = if folder.is_inbox(rule.folder) { :inbox } else { :folder(rule.folder) }
+    return Decision { place, allows_notice: rule.allows_notice }
+  }
+
+  tags: List<Text> = addresses.filter_map(it => it.tag().map(tag => copy tag))
+  Decision { place: if own.uses_tags and not tags.is_empty() { :by_tag(tags) } else { :inbox } }
 }
 
-fn Rulebook.rules_of(self, owner: OwnerName) -> [Rule] {
+fn Rulebook.filing_of(self, owner: OwnerName) -> read OwnFiling {
   @own.get(owner) else panic("the name came from the directory")
 }

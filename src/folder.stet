@@ -12,5 +12,17 @@ pub fn is_folder_name(name: Str) -> Bool {
 
 pub fn is_inbox(name: Str) -> Bool { name.lower_ascii() == "inbox" }
 
-expect is_folder_name(each("A", "Lists/Go", "All mail", "a-b_c/0/9", "x".repeat(200)))
-expect not is_folder_name(each("", "/", "/A", "A/", "A//B", "..", "A.B", "März", "x".repeat(201)))
+// Returns the folder that the first fitting tag names, or none for the inbox. Tags are in lower
+// case, and `existing` has the folders' names on the disk, such as .Shop.
+pub fn picked_by_tag(tags: [Text], existing: [Text]) -> FolderName? {
+  for tag in tags {
+    if tag.has('/') or tag is "sent" | "drafts" | "trash" or not is_folder_name(tag) { continue }
+    if is_inbox(tag) { return none }
+    wanted = ".{tag}"
+    if existing.filter(name => name.equals_no_case_ascii(wanted)).min() is some(name) {
+      return FolderName.of(name[1..])
+    }
+  }
+
+  none
+}

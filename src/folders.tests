@@ -13,7 +13,7 @@ with scenarios
 const owners = `
   {
     "owners": [
-      {"address": "ann@x.test", "away": {"text": "Away"}, "rules": [
+      {"address": "ann@x.test", "file_by_tag": true, "away": {"text": "Away"}, "rules": [
         {"from": "@bank.test", "folder": "inbox"},
         {"to": "sales@x.test", "spam": false, "folder": "Sales", "notice": false},
         {"list": "go.lists.test", "folder": "Lists/Go"},
@@ -129,6 +129,69 @@ test "messages that arrive at once all go in the folder that they race to make" 
   })
 }
 
+// ## Tags
+
+fn make_folders(owner: Str, names: [Str]) {
+  main_host().run_function(() => {
+    for name in names { io.make_folders("mail/{owner}@x.test/{name}") }
+  })
+}
+
+fn names_in(owner: Str) -> List<Text> {
+  main_host().run_function(() => io.list_names("mail/{owner}@x.test"))
+}
+
+test "a tag picks a folder only for an owner who files by tag" {
+  with_server(() => {
+    make_folders("ann", [".Shop", ".Sent"])
+    make_folders("bob", [".Shop"])
+    expect mail(letter(""), ["ann+none@x.test", "ann+SHOP@x.test", "bob+shop@x.test"])
+      == "250 250 250"
+    expect places() == ["ann/.Shop/new", "bob/new"] and notices() == 1
+  })
+}
+
+test "a tag makes no folder, and picks neither a special one nor a link or a file" {
+  tags = ["sent", "none", ".", "./bob", "..", "shop+a", "shop/", "", "link", "file", "junk"]
+  with_server(() => {
+    make_folders("ann", [".Shop", ".Sent"])
+    write_file("mail/ann@x.test/.File", "")
+    main_host().run_function(() => file_details.make_symlink(".Shop", "mail/ann@x.test/.Link"))
+
+    for tag in tags { expect mail(letter(""), ["ann+{tag}@x.test"]) == "250" }
+    expect places() == List.filled<Text>(tags.size, "ann/new")
+    expect names_in("ann") == [".File", ".Link", ".Sent", ".Shop", "cur", "new", "tmp"]
+  })
+}
+
+test "a rule comes before a tag, and someone else's tag doesn't count" {
+  with_server(() => {
+    make_folders("ann", [".Shop"])
+    expect mail(spam, ["ann+shop@x.test"]) == "250"
+    expect mail(letter("", "info@bank.test"), ["ann+shop@x.test"]) == "250"
+    expect mail(letter(""), ["bob+shop@x.test", "ann@x.test"]) == "250 250"
+    expect mail(letter(""), ["orders+shop@x.test"]) == "250"
+    expect places() == ["ann/.Junk/new", "ann/.Shop/new", "ann/new", "ann/new", "bob/new"]
+  })
+}
+
+test "a tag doesn't bring back a folder that's removed during the delivery" {
+  with_server(() => {
+    make_folders("ann", [".Shop"])
+    since = checkpoint()
+    set_disk_fault(:slow(2s))
+    (reply, _) = tasks.all(
+      () => mail(letter(""), ["ann+shop@x.test"]),
+      () => {
+        wait(1s)
+        main_host().run_function(() => io.remove("mail/ann@x.test/.Shop", durable: false))
+      },
+    )
+    expect reply == "250" and places() == ["ann/new"] and since.was_logged("folder Shop")
+    expect names_in("ann") == ["cur", "new", "tmp"]
+  })
+}
+
 // ## Notices
 
 test "a rule that forbids a notice starts no quiet period" {
@@ -195,7 +258,7 @@ test "whatever is in the way of a folder, that's logged and the copy is in the i
       expect places() == ["ann/new"] and since.was_logged("folder Junk")
     }
 
-    expect main_host().run_function(() => io.list_names("mail/bob@x.test")).is_empty()
+    expect names_in("bob").is_empty()
   })
 }
 

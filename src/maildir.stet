@@ -55,15 +55,27 @@ pub fn stage(folder: Path, head: [u8], body: [u8]) -> Draft fails io.Error {
 // Lists/Go is the Maildir .Lists.Go, as in Maildir++.
 pub fn subfolder(mailbox: Path, name: FolderName) -> Path { "{mailbox}/.{name.replace("/", ".")}" }
 
-// Like `stage`, in one of a mailbox's subfolders.
-pub fn stage_in(mailbox: Path, name: FolderName, head: [u8], body: [u8]) -> Draft fails io.Error {
+// The names of a mailbox's subfolders as they are on the disk, such as .Lists.Go.
+pub fn subfolder_names(mailbox: Path) -> List<Text> fails io.Error {
+  var found = List<Text>()
+  for name in names_in(mailbox) {
+    if name.starts_with(".") and is_folder("{mailbox}/{name}") { found.push(name) }
+  }
+
+  found
+}
+
+// Like `stage`, in one of a mailbox's subfolders. Unless `may_make` is true, this fails if the
+// subfolder isn't there, even if a reader removes it halfway through.
+pub fn stage_in(mailbox: Path, name: FolderName, may_make: Bool, head: [u8], body: [u8]) -> Draft
+    fails io.Error {
   claim if succeeds {
     result.is_in(subfolder(mailbox, name)) and io.stage_with(at: result.file) returned _
   }
 
   create(mailbox)
   folder = subfolder(mailbox, name)
-  make_real_folder(folder)
+  if may_make { make_real_folder(folder) } else { check_real_folder(folder) }
   for part in ["tmp", "cur", "new"] { make_real_folder("{folder}/{part}") }
 
   // As in `create`, both levels are synced even if they were there.
@@ -72,12 +84,17 @@ pub fn stage_in(mailbox: Path, name: FolderName, head: [u8], body: [u8]) -> Draf
   write_draft(folder, head, body)
 }
 
-// Even a link that stays in the mailbox is refused, since a quota wouldn't count what's behind it.
+// This never makes the folder above.
 fn make_real_folder(path: Path) fails io.Error {
   file_details.make_folder(path, 0o700, durable: false) catch e {
     if e.reason is not :exists { fail e }
-    if not is_folder(path) { fail io.Error { path: path.display(), reason: :not_folder } }
+    check_real_folder(path)
   }
+}
+
+// Even a link that stays in the mailbox is refused, since a quota wouldn't count what's behind it.
+fn check_real_folder(path: Path) fails io.Error {
+  if not is_folder(path) { fail io.Error { path: path.display(), reason: :not_folder } }
 }
 
 fn write_draft(folder: Path, head: [u8], body: [u8]) -> Draft fails io.Error {
@@ -157,8 +174,7 @@ fn measure(folder: Path) -> i128 fails io.Error {
 // The new/ and cur/ of a Maildir and of each of its subfolders.
 fn message_folders(folder: Path) -> List<Path> fails io.Error {
   var found: List<Path> = ["{folder}/new", "{folder}/cur"]
-  for name in names_in(folder) {
-    if not name.starts_with(".") or not is_folder("{folder}/{name}") { continue }
+  for name in subfolder_names(folder) {
     for part in ["new", "cur"] {
       path: Path = "{folder}/{name}/{part}"
       if is_folder(path) { found.push(path) }

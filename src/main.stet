@@ -35,6 +35,7 @@ claim never uses history.History.record except [notices.send_if_due]
 claim before maildir.used_bytes(_) inside maildir.unless_hung { true }
 claim before maildir.stage(_) inside maildir.unless_hung { true }
 claim before maildir.stage_in(_) inside maildir.unless_hung { true }
+claim before maildir.subfolder_names(_) inside maildir.unless_hung { true }
 claim before io.rename(_) inside maildir.unless_hung { true }
 
 data Options is cli.Cli {
