@@ -1,4 +1,5 @@
-import server/scenarios { day, kill, move_clock, start, stored_rows, wait, write_file }
+import file_details
+import server/scenarios { day, kill, main_host, move_clock, start, stored_rows, wait, write_file }
 import ./main
 import ./scenes { arguments, codes, paths_in, post }
 
@@ -32,5 +33,24 @@ test "only this server's old drafts are removed" {
     start([])
     wait(1s)
     expect (paths_in("mail") + paths_in("outbox")).sorted() == kept.sorted()
+  })
+}
+
+test "old drafts are removed from folders too, past any that's broken, and not through a link" {
+  with_server(() => {
+    kept = [".A/tmp", ".B/tmp/1.R1.lmtpd,S=1", "other/tmp/1.R1.lmtpd,S=1"].map(
+      it => "mail/ann@x.test/{it}"
+    )
+    for path in kept { write_file(path, "x") }
+    write_file("mail/ann@x.test/.Lists.Go/tmp/1.R1.lmtpd,S=1", "x")
+    main_host().run_function(() => {
+      file_details.chmod("mail/ann@x.test/.B/tmp", 0)
+      file_details.make_symlink("other", "mail/ann@x.test/.C")
+    })
+
+    kill()
+    start([])
+    wait(1s)
+    expect paths_in("mail").sorted() == kept
   })
 }

@@ -129,8 +129,20 @@ fn discard(file: Path) {
   }
 }
 
-// Removes the drafts that a crash left in tmp/. Other programs' files are left alone.
-pub fn remove_abandoned_drafts(folder: Path, now: Moment) fails io.Error {
+// Removes the drafts that a crash left in tmp/, and in each subfolder's. Other programs' files are
+// left alone.
+pub fn remove_abandoned_drafts(mailbox: Path, now: Moment) fails io.Error {
+  sweep_tmp(mailbox, now)
+  for name in subfolder_names(mailbox) {
+    {
+      if is_folder("{mailbox}/{name}/tmp") { sweep_tmp("{mailbox}/{name}", now) }
+    } catch e {
+      Log.line("can't remove a folder's abandoned drafts: {e}")
+    }
+  }
+}
+
+fn sweep_tmp(folder: Path, now: Moment) fails io.Error {
   for name in names_in("{folder}/tmp") {
     if name.contains(".lmtpd,S=")
         and name.cut('.').0.parse_digits(10) is some(written)
