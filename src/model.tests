@@ -1,9 +1,12 @@
 // Draws a config and a run of conversations, and compares the real server's replies, mailboxes and
 // outbox with a plain model of the rules. The model never parses anything and uses none of the
 // server's code. It knows who is meant because each address and header is drawn as a value.
-import server/scenarios { close, kill, move_clock, power_loss, remove_file, start, write_file }
+import io
+import server/scenarios {
+  close, kill, main_host, move_clock, power_loss, remove_file, start, write_file,
+}
 import ./main
-import ./scenes { arguments, codes, files_in, inbox, paths_in, send }
+import ./scenes { arguments, codes, files_in, paths_in, send }
 import ./spellings { Name, Signatures, Spelling }
 
 with scenarios
@@ -43,12 +46,41 @@ table Pace | quiet_days: Int {
   daily    | 1
 }
 
-data Settings { quota: Quota, absence: Absence, pace: Pace }
+// Every mailbox begins with .News and .Sent, and a rule may make the others.
+table Folder | written: Str | path: Str {
+  inbox      | "Inbox"      | "new"
+  junk       | "Junk"       | ".Junk/new"
+  shop       | "Shop"       | ".Shop/new"
+  go         | "Shop/Go"    | ".Shop.Go/new"
+  news       | "News"       | ".News/new"
+  sent       | "Sent"       | ".Sent/new"
+}
+
+// A tag that may name a folder.
+table Label | folder: Folder {
+  shop      | :shop
+  news      | :news
+  sent      | :sent
+}
+
+table Sign | json: Str {
+  spam     | "'spam': true"
+  not_spam | "'spam': false"
+  bank     | "'from': '@Bank.test'"
+  list     | "'list': 'GO.test'"
+  news     | "'subject': 'EW'"
+}
+
+data Rule { to: (Local, Label?)?, sign: Sign?, folder: Folder, is_silent: Bool }
+
+type Rules = List<Rule> where it.size <= 3
+
+data Settings { quota: Quota, absence: Absence, pace: Pace, rules: Rules, files_by_tag: Bool }
 
 // An alias stands for an owner, or for the alias before it, so none goes in circles.
 data Target { person: Person, is_chained: Bool, has_tag: Bool }
 
-data Setup { owners: [Settings; 3], aliases: [Target; 3] }
+data Setup { owners: [Settings; 3], aliases: [Target; 3], rules: Rules }
 
 fn Setup.target(self, alias: Alias) -> Local {
   at = Int(alias)
@@ -68,7 +100,33 @@ fn Setup.owner(self, local: Local, has_tag: Bool = false) -> Person? {
   }
 }
 
-fn Settings.json(self, person: Person) -> Text {
+// An owner's rules, or with none everyone's, less those whose `to` would stop the server.
+fn Setup.rules_of(self, person: Person?) -> List<Rule> {
+  drawn = if person is some(it) { @owners[Int(it)].rules } else { @rules }
+  drawn.filter(rule => {
+    (local, label) = rule.to else return true
+    @owner(local, label is not none) is some(owner) and (person is none or person == owner)
+  })
+}
+
+fn Local.labeled(self, label: Label?) -> Name {
+  name = @address()
+  if label is some(it) { Name { ..name, local: "{name.local}+{it.name}" } } else { name }
+}
+
+fn Rule.json(self) -> Text {
+  var fields: List<Text> = ["'folder': '{@folder.written}'"]
+  if @to is some((local, label)) { fields.push("'to': '{local.labeled(label).plain()}'") }
+  if @sign is some(sign) { fields.push(sign.json) }
+  if @is_silent { fields.push("'notice': false") }
+  "\{{fields.join(", ")}}"
+}
+
+fn Setup.rules_json(self, person: Person?) -> Text {
+  "'rules': [{@rules_of(person).map(rule => rule.json()).join(", ")}]"
+}
+
+fn Settings.json(self, person: Person, rules: Str) -> Text {
   quota = if @quota.bytes is some(bytes) { ", 'quota_bytes': {bytes}" } else { "" }
   notice = "'text': '{person.name} is away', 'quiet_days': {@pace.quiet_days}"
   away = match @absence {
@@ -78,24 +136,43 @@ fn Settings.json(self, person: Person) -> Text {
     :at_home => ""
   }
 
-  "\{'address': '{person.name}@x.test'{quota}{away}}"
+  "\{'address': '{person.name}@x.test'{quota}{away}, {rules}, 'file_by_tag': {@files_by_tag}}"
 }
 
 fn Setup.json(self) -> Text {
-  owners = Person.all.map(person => @owners[Int(person)].json(person))
+  owners = Person.all.map(person => @owners[Int(person)].json(person, @rules_json(person)))
   aliases = Alias.all.reversed().map(alias => {
     tag = if @aliases[Int(alias)].has_tag { "+via" } else { "" }
     "'{Local.alias(alias).address().plain()}': '{@target(alias).address().local}{tag}@x.test'"
   })
 
-  "\{'owners': [{owners.join(",")}], 'aliases': \{{aliases.join(",")}}}".replace("'", `"`)
+  "\{'owners': [{owners.join(",")}], 'aliases': \{{aliases.join(",")}}, {@rules_json(none)}}".replace(
+    "'",
+    `"`,
+  )
 }
 
 // ## The mail
 
-data Recipient { local: Local, spelling: Spelling }
+// A spelling's own tag comes after the label, and then the whole tag names no folder.
+data Recipient { local: Local, label: Label?, spelling: Spelling }
 
-fn Recipient.text(self) -> Text { @local.address().spelled(@spelling) }
+fn Recipient.text(self) -> Text { @local.labeled(@label).spelled(@spelling) }
+
+fn Recipient.has_tag(self) -> Bool { @label is not none or @spelling.has_tag }
+
+// Whether a rule's `to` holds of this recipient. The alias ann+work is Ann's address with a tag.
+fn Recipient.is_covered_by(self, local: Local, label: Label?) -> Bool {
+  if label is not none or local is :alias(:ann_at_work) {
+    @local == local and @label == label and not @spelling.has_tag
+  } else {
+    @local == local or (local is :owner(:ann) and @local is :alias(:ann_at_work))
+  }
+}
+
+fn Recipient.named_folder(self) -> Folder? {
+  if @spelling.has_tag or @local is :alias(:ann_at_work) { none } else { @label?.folder }
+}
 
 type Writer = zed | yan | local(Local) | robot | nobody
 
@@ -118,12 +195,25 @@ table Kind    | field: Str           | padding: Int {
   by_a_person | "Auto-Submitted: no" | 0
   long        | "Subject: News"      | 900
   bulk        | "Precedence: junk"   | 0
+  spam        | "X-Spam: Yes, 9"     | 0
+  from_a_list | "List-Id: <go.test>" | 0
+  from_a_bank | "From: a@bank.test"  | 0
 }
 
 // The header names each recipient, except those that lead to the owner who gets a blind copy.
 data Letter { kind: Kind, blind: Person? }
 
 type Command = hello | mail(Sender) | recipient(Recipient) | data(Letter) | reset
+
+fn Sign.is_in(self, kind: Kind) -> Bool {
+  match self {
+    :spam => kind is :spam
+    :not_spam => kind is not :spam
+    :bank => kind is :from_a_bank
+    :list => kind is :from_a_list
+    :news => kind is :long
+  }
+}
 
 // ## The model
 
@@ -141,7 +231,9 @@ data Model {
   letters: Int = 0,
   lines: Map<Text, Line> = Map(),  // the open connections
   broken: Set<Person> = Set(),
-  copies: List<(Person, Text)> = [],
+  blocked: Set<Person> = Set(),  // those with a plain file in place of .Junk
+  made: Set<(Person, Folder)> = Set(),
+  copies: List<(Person, Text, Folder)> = [],
   notices: List<Notice> = [],
 }
 
@@ -154,8 +246,31 @@ fn Model.write(edit self, letter: Letter, line: Line) -> Text {
     + "{"x".repeat(letter.kind.padding)}\n"
 }
 
+// Returns the folder, and whether there may be a notice.
+fn Model.choose(self, owner: Person, line: Line, letter: Letter) -> (Folder, Bool) {
+  mine = line.accepted.filter(it => it.1 == owner).map(it => it.0)
+  for rule in @setup.rules_of(owner) + @setup.rules_of(none) {
+    if rule.sign is some(sign) and not sign.is_in(letter.kind) { continue }
+    if rule.to is some((local, label)) and not mine.any(it => it.is_covered_by(local, label)) {
+      continue
+    }
+
+    return (rule.folder, not rule.is_silent)
+  }
+
+  if @setup.owners[Int(owner)].files_by_tag {
+    for folder in mine.filter_map(it => it.named_folder()) {
+      if folder is :news or (folder is :shop and @made.has((owner, folder))) {
+        return (folder, true)
+      }
+    }
+  }
+
+  (:inbox, true)
+}
+
 // Returns the code of the owner's reply.
-fn Model.store(edit self, owner: Person, message: Str) -> Int {
+fn Model.store(edit self, owner: Person, message: Str, chosen: Folder) -> Int {
   if @broken.has(owner) { return 451 }
   if @setup.owners[Int(owner)].quota.bytes is some(limit) {
     if message.size > limit { return 552 }
@@ -164,7 +279,9 @@ fn Model.store(edit self, owner: Person, message: Str) -> Int {
     }
   }
 
-  @copies.push((owner, copy message))
+  folder = if chosen is :junk and @blocked.has(owner) { Folder.inbox } else { chosen }
+  @made.add((owner, folder))
+  @copies.push((owner, copy message, folder))
   250
 }
 
@@ -174,7 +291,11 @@ fn Model.answer(edit self, owner: Person, from: Sender, letter: Letter) {
     return
   }
 
-  if from.writer is :robot | :nobody or letter.kind is :bulk or letter.blind == owner { return }
+  if from.writer is :robot | :nobody
+      or letter.kind is :bulk | :spam | :from_a_list
+      or letter.blind == owner {
+    return
+  }
 
   var sender = from.writer
   if from.writer is :local(local) and @setup.owner(local, from.spelling.has_tag) is some(person) {
@@ -205,8 +326,9 @@ fn Model.deliver(edit self, line: Line, letter: Letter, message: Str) -> List<Te
     head = "Return-Path: <{sender.text()}>\nDelivered-To: {owner.name}@x.test\n"
       + "X-Original-To: {recipient.text()}\n"
       + "Received: from gateway.test by mx.test with LMTP;\n\t{any_date}\n"
-    outcomes[owner] = @store(owner, head + message)
-    if outcomes[owner] == 250 { @answer(owner, sender, letter) }
+    (folder, may_answer) = @choose(owner, line, letter)
+    outcomes[owner] = @store(owner, head + message, folder)
+    if outcomes[owner] == 250 and may_answer { @answer(owner, sender, letter) }
   }
 
   line.accepted.map(it => "{outcomes[it.1]} <{it.0.text()}>")
@@ -233,7 +355,7 @@ fn Model.say(edit self, connection: Str, command: Command) {
       if code == "250" { line.sender = sender }
     }
     :recipient(recipient) => {
-      owner = @setup.owner(recipient.local, recipient.spelling.has_tag)
+      owner = @setup.owner(recipient.local, recipient.has_tag())
       code = if line.sender is none { "503" } else if owner is none { "550" } else { "250" }
       expect codes(send(connection, "RCPT TO:<{recipient.text()}>\r\n")) == code
       if code == "250" and owner is some(person) { line.accepted.push((recipient, person)) }
@@ -274,15 +396,17 @@ fn summary_of(notice: Str) -> Text {
 
 fn Model.compare_files(self) {
   for person in Person.all {
-    expect inbox(person.name).map(it => undated(it)).sorted()
-      == @copies.filter(it => it.0 == person).map(it => copy it.1).sorted()
+    for folder in Folder.all {
+      expect files_in("mail/{person.name}@x.test/{folder.path}").map(it => undated(it)).sorted()
+        == @copies.filter(it => it.0 == person and it.2 == folder).map(it => copy it.1).sorted()
+    }
   }
 
   expect files_in("outbox/new").map(it => summary_of(it)).sorted()
     == @notices.map(it => copy it.summary).sorted()
 
-  // There's nothing else but the files that stand in the way of broken mailboxes.
-  expect paths_in("mail").size == @copies.size + @broken.size
+  // There's nothing else but the files that stand in the way of broken mailboxes and folders.
+  expect paths_in("mail").size == @copies.size + @broken.size + @blocked.size
   expect paths_in("outbox").size == @notices.size
 }
 
@@ -290,6 +414,7 @@ fn Model.empty_mailbox(edit self, person: Person) {
   for path in paths_in("mail/{person.name}@x.test") { remove_file(path) }
   @copies.retain(it => it.0 != person)
   @broken.swap_remove(person)
+  @blocked.swap_remove(person)
 }
 
 table Pause     | hours: Int {
@@ -352,7 +477,12 @@ fn Model.visit(edit self, visit: Visit) {
 
 type Visits = List<Visit> where it.size <= 24
 
-test "the server agrees with a plain model" (setup: Setup, broken: Person?, visits: Visits) {
+test "the server agrees with a plain model" (
+  setup: Setup,
+  broken: Person?,
+  blocked: Person?,
+  visits: Visits,
+) {
   set_time_limit(120s)
   scenarios.run(main.main, settings: arguments, files: [("config.json", setup.json())], () => {
     var model = Model { setup }
@@ -360,6 +490,17 @@ test "the server agrees with a plain model" (setup: Setup, broken: Person?, visi
       write_file("mail/{person.name}@x.test/cur", "not a folder")
       model.broken.add(person)
     }
+
+    if blocked is some(person) {
+      write_file("mail/{person.name}@x.test/.Junk", "not a folder")
+      model.blocked.add(person)
+    }
+
+    main_host().run_function(() => {
+      for person in Person.all {
+        for name in [".News", ".Sent"] { io.make_folders("mail/{person.name}@x.test/{name}") }
+      }
+    })
 
     for visit in visits {
       model.visit(visit)
