@@ -33,6 +33,22 @@ def write_config():
         json.dump({"owners": owners, "aliases": {"sales@x.test": "ann@x.test"}}, file)
 
 
+def write_config_with_rules():
+    """Only the last of each owner's 100 rules matches the letters below."""
+    def rules(address):
+        misses = [{"to": address.replace("@", f"+{i}@")} for i in range(25)]
+        misses += [{"from": f"@{i}.test"} for i in range(25)]
+        misses += [{"list": f"{i}.test"} for i in range(24)]
+        misses += [{"subject": f"{address} {i}"} for i in range(25)]
+        return [{**miss, "folder": "Other"} for miss in misses] + [
+            {"to": address, "from": "@y.test", "subject": "bill", "folder": "Bills/2027"}]
+
+    owners = [{"address": "joe@x.test", "file_by_tag": True}]
+    owners += [{"address": address, "rules": rules(address)} for address in CROWD]
+    with open("config.json", "w") as file:
+        json.dump({"owners": owners, "rules": [{"spam": True, "folder": "Junk"}]}, file)
+
+
 def start():
     server = subprocess.Popen(COMMAND, stdout=subprocess.PIPE)
     assert server.stdout.readline().startswith(b"listening on"), "the server didn't start"
@@ -101,20 +117,52 @@ def the_most_recipients_each_get_a_copy_and_send_a_notice():
     assert len(messages("outbox")) == 2 + MAX_RECIPIENTS
 
 
+def a_hundred_rules_each_for_the_most_recipients_take_seconds():
+    began = time.monotonic()
+    letter = b"From: zed@y.test\r\nSubject: Your bill\r\n\r\nHello\r\n"
+    assert post("zed@y.test", CROWD, letter) == [250] * MAX_RECIPIENTS
+    assert time.monotonic() - began < 30
+    for address in CROWD:
+        box = mailbox.Maildir(f"mail/{address}", create=False)
+        assert box.list_folders() == ["Bills.2027"] and len(box.get_folder("Bills.2027")) == 1
+
+
+def the_largest_message_is_filed_whatever_its_header():
+    for field in [b"Subject: user", b"From: a@b, c@d", b"X-Spam: (no)", b" folded"]:
+        count = (MAX_MESSAGE_BYTES - len(b"X-Spam: Yes\n")) // (len(field) + 1)
+        letter = b"X-Spam: Yes\r\n" + (field + b"\r\n") * count
+        assert post("zed@y.test", CROWD[:1], letter) == [250]
+    assert len(messages(f"mail/{CROWD[0]}/.Junk")) == 4
+
+
+def a_tag_picks_a_folder_and_a_link_is_not_one():
+    os.makedirs("mail/joe@x.test/.Shop")
+    os.symlink("../bob@x.test", "mail/joe@x.test/.Junk")
+    bobs = sorted(os.walk("mail/bob@x.test"))
+    assert post("zed@y.test", ["joe+junk@x.test", "joe+shop@x.test"], b"Hi\r\n") == [250, 250]
+    assert post("zed@y.test", ["joe@x.test"], b"X-Spam: Yes\r\n") == [250]
+    assert len(messages("mail/joe@x.test/.Shop")) == 1 and len(messages("mail/joe@x.test")) == 1
+    assert sorted(os.walk("mail/bob@x.test")) == bobs
+
+
+def run(*checks):
+    for check in checks:
+        began = time.monotonic()
+        check()
+        print(f"{check.__name__}: {time.monotonic() - began:.1f} s")
+
+
 def main():
     write_config()
     server = start()
     try:
-        for check in [
+        run(
             a_letter_gets_one_copy_and_one_notice,
             many_clients_fill_one_mailbox_and_not_the_next,
             links_in_a_mailbox_are_not_followed,
             the_largest_message_is_stored_whole,
             the_most_recipients_each_get_a_copy_and_send_a_notice,
-        ]:
-            began = time.monotonic()
-            check()
-            print(f"{check.__name__}: {time.monotonic() - began:.1f} s")
+        )
 
         assert subprocess.run(COMMAND, timeout=60).returncode == 3, "the data is in use"
 
@@ -126,6 +174,14 @@ def main():
 
         server.terminate()
         assert server.wait(timeout=60) == 0
+
+        write_config_with_rules()
+        server = start()
+        run(
+            a_hundred_rules_each_for_the_most_recipients_take_seconds,
+            the_largest_message_is_filed_whatever_its_header,
+            a_tag_picks_a_folder_and_a_link_is_not_one,
+        )
     finally:
         server.kill()
 
