@@ -49,28 +49,59 @@ pub fn deliver(site: Site, envelope: Envelope, message: [u8]) -> List<Receipt> {
     identical(given_site, site) and envelope.recipients.has(recipient) and body == message
   }
 
+  // Each copy goes where the rules say for its own owner, and that settles its notice too.
+  claim before decide_and_deliver(_, given_envelope, recipient, given_header, _) {
+    given_envelope == envelope
+      and if site.rulebook.has_rules_for(recipient.owner) {
+        identical(given_header, Header.read(message))
+      }
+  }
+
+  claim every it in result {
+    any decide_and_deliver(_, _, recipient, _, _) returned ended {
+      recipient.owner == it.owner and ended.1 == it.allows_notice
+    }
+  }
+
   claim never uses files except [deliver_copy]
 
   recipients = outcomes.one_for_each_owner(envelope.recipients)
+  deliver_to_each(site, envelope, recipients, header_for(site, recipients, message), message)
+}
 
-  // Where nobody has rules, the header needn't be read.
-  has_rules = recipients.any(it => site.rulebook.has_rules_for(it.owner))
-  header = if has_rules { Header.read(message) } else { Header {} }
+fn deliver_to_each(
+  site: Site,
+  envelope: Envelope,
+  recipients: [Recipient],
+  header: Header,
+  message: [u8],
+) -> List<Receipt> {
+  claim result.size == recipients.size
+  claim every i, it in recipients { result[i].owner == it.owner }
+
   with Writers = semaphore.Semaphore.new(max_copies_at_once) {
     tasks.map_index(recipients.size, at => {
       // Mailboxes that hang may hold every permit, so a copy goes ahead without one when its time
       // comes. Those times are spread out, or a disk that's only slow would be swamped.
       patience = latest_start * at / recipients.size
       recipient = recipients[at]
-      semaphore.with_permit(
+      (outcome, allows_notice) = semaphore.with_permit(
         Writers,
         patience,
         () => decide_and_deliver(site, envelope, recipient, header, message),
       ) catch _ {
         decide_and_deliver(site, envelope, recipient, header, message)
       }
+
+      Receipt { owner: recipient.owner, outcome, allows_notice }
     })
   }
+}
+
+// Where nobody has rules, the header needn't be read.
+fn header_for(site: Site, recipients: [Recipient], message: [u8]) -> Header {
+  has_rules = recipients.any(it => site.rulebook.has_rules_for(it.owner))
+  if has_rules { Header.read(message) } else { Header {} }
 }
 
 spec fn became_of_copy(owner: OwnerName, outcome: Outcome) -> Bool {
@@ -80,16 +111,21 @@ spec fn became_of_copy(owner: OwnerName, outcome: Outcome) -> Bool {
 }
 
 // Each owner's rules are tried in their own turn, so that other clients are served in between.
+// Also returns whether the rules allow an away notice.
 fn decide_and_deliver(
   site: Site,
   envelope: Envelope,
   recipient: Recipient,
   header: Header,
   message: [u8],
-) -> Receipt {
+) -> (Outcome, Bool) {
+  spec decided = site.rulebook.decide(recipient.owner, envelope.recipients, header)
+  claim before deliver_copy(_, _, _, _, place) { place == decided.place }
+  claim result.1 == decided.allows_notice
+
   decision = site.rulebook.decide(recipient.owner, envelope.recipients, header)
   outcome = deliver_copy(site, envelope, recipient, message, decision.place)
-  Receipt { owner: recipient.owner, outcome, allows_notice: decision.allows_notice }
+  (outcome, decision.allows_notice)
 }
 
 fn deliver_copy(
@@ -104,10 +140,11 @@ fn deliver_copy(
 
   // The copy is tried once, in its owner's folder and against its owner's quota.
   claim store_if_it_fits.calls.size <= 1
-  claim before store_if_it_fits(folder, limit, _, body) {
+  claim before store_if_it_fits(folder, limit, _, body, given_place) {
     folder == site.mailbox(recipient.owner)
       and limit == site.directory.owner(recipient.owner).quota
       and body == message
+      and given_place == place
   }
 
   // The outcome is that attempt's, unless the attempt failed, ran out of time or never had its
@@ -147,10 +184,34 @@ fn store_if_it_fits(
 ) -> Outcome {
   // Mail counts as stored only if it was published.
   claim if succeeds and result is :stored { maildir.publish returned _ }
-  claim maildir.publish.calls.size <= 1
+
+  // It's published once. The only second try is in the inbox, after a folder's new/ refused it.
+  claim store_in_folder.calls.size <= 1
+  claim maildir.publish.calls.size <= 1 or (maildir.publish.calls.size == 2 and was_refused())
+  claim before maildir.publish(_) { not (maildir.publish returned _) }
+
+  // A rule's folder is passed over only if it's broken, and no other folder may be made.
+  claim before maildir.stage(_) {
+    if place is :folder(_) { store_in_folder returned false }
+  }
+
+  claim before maildir.stage_in(_, name, may_make, _, _) {
+    if may_make { place is :folder(named) and named == name } else { place is :by_tag(_) }
+  }
 
   // It's written only if it fits beside what was just measured, and refused only if it doesn't.
   claim before maildir.stage(folder, first, rest) {
+    folder == mailbox
+      and first == head
+      and rest == message
+      and if limit is some(bytes) {
+        any maildir.used_bytes(measured) returned used {
+          measured == mailbox and used + head.size + message.size <= bytes
+        }
+      }
+  }
+
+  claim before maildir.stage_in(folder, _, _, first, rest) {
     folder == mailbox
       and first == head
       and rest == message
@@ -177,9 +238,12 @@ fn store_if_it_fits(
       }
   }
 
-  // What's published is the draft that was just written, in this mailbox.
+  // What's published is the draft that was just written, in this mailbox or one of its folders.
   claim before maildir.publish(draft) {
-    draft.is_in(mailbox) and any maildir.stage returned staged { identical(draft, staged) }
+    (draft.is_in(mailbox) and any maildir.stage returned staged { identical(draft, staged) })
+      or any maildir.stage_in(_, name, _, _, _) returned staged {
+        draft.is_in(maildir.subfolder(mailbox, name)) and identical(draft, staged)
+      }
   }
 
   if limit is some(bytes) {
@@ -196,6 +260,10 @@ fn store_if_it_fits(
 
   if not is_filed { maildir.publish(maildir.stage(mailbox, head, message)) }
   :stored
+}
+
+spec fn was_refused() -> Bool {
+  maildir.publish failed io.Error { reason: :denied | :cross_device, .. }
 }
 
 fn tagged_folder(mailbox: Path, tags: [Text]) -> FolderName? {
@@ -216,6 +284,14 @@ fn store_in_folder(
   head: [u8],
   message: [u8],
 ) -> Bool {
+  claim if succeeds and result { maildir.publish returned _ }
+  claim if succeeds and not result { maildir.stage_in failed _ or was_refused() }
+
+  // A broken folder doesn't cost the copy. Only a hang does, or a failure at the last step.
+  claim if fails {
+    is_hang returned true or (maildir.publish failed _ and not was_refused())
+  }
+
   draft = maildir.stage_in(mailbox, name, may_make, head, message) catch e {
     if is_hang(e) { fail e }
     log_broken_folder(mailbox, name, e)

@@ -15,6 +15,10 @@ pub fn is_inbox(name: Str) -> Bool { name.lower_ascii() == "inbox" }
 // Returns the folder that the first fitting tag names, or none for the inbox. Tags are in lower
 // case, and `existing` has the folders' names on the disk, such as .Shop.
 pub fn picked_by_tag(tags: [Text], existing: [Text]) -> FolderName? {
+  claim if result is some(name) {
+    any it in existing { it.size > 0 and it.bytes[1..] == name.bytes }
+  }
+
   for tag in tags {
     if tag.has('/') or tag is "sent" | "drafts" | "trash" or not is_folder_name(tag) { continue }
     if is_inbox(tag) { return none }

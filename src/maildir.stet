@@ -30,6 +30,8 @@ pub spec fn Draft.is_in(self, folder: Path) -> Bool {
   }
 }
 
+fn part_of(folder: Path, part: Str) -> Path { "{folder}/{part}" }
+
 fn in_tmp(folder: Path, name: Str) -> Path { "{folder}/tmp/{name}" }
 
 fn in_new(folder: Path, name: Str) -> Path { "{folder}/new/{name}" }
@@ -73,10 +75,20 @@ pub fn stage_in(mailbox: Path, name: FolderName, may_make: Bool, head: [u8], bod
     result.is_in(subfolder(mailbox, name)) and io.stage_with(at: result.file) returned _
   }
 
+  // Nothing is made but the mailbox, the subfolder's three parts and, if allowed, the subfolder.
+  claim before create(made) { made == mailbox }
+  claim before make_real_folder(made) {
+    (may_make and made == subfolder(mailbox, name))
+      or any part in ["tmp", "cur", "new"] { made == part_of(subfolder(mailbox, name), part) }
+  }
+
+  claim never uses io.make_folders except [create]
+  claim never uses file_details.make_folder except [make_real_folder]
+
   create(mailbox)
   folder = subfolder(mailbox, name)
   if may_make { make_real_folder(folder) } else { check_real_folder(folder) }
-  for part in ["tmp", "cur", "new"] { make_real_folder("{folder}/{part}") }
+  for part in ["tmp", "cur", "new"] { make_real_folder(part_of(folder, part)) }
 
   // As in `create`, both levels are synced even if they were there.
   io.sync_parent(folder)

@@ -24,6 +24,8 @@ import ./notices
 
 // Nothing gets round the claims about copies and notices.
 claim never uses maildir.publish except [delivery.store_if_it_fits, notices.send_if_due]
+claim never uses delivery.store_in_folder except [delivery.store_if_it_fits]
+claim never uses maildir.stage_in except [delivery.store_in_folder]
 claim never uses delivery.store_if_it_fits except [delivery.deliver_copy]
 claim never uses delivery.deliver except [talk.receive]
 claim never uses notices.send_if_due except [notices.answer_for]

@@ -43,6 +43,8 @@ pub fn Flaw.words(self) -> LogLine {
 }
 
 pub fn Rule.new(entry: RuleConfig) -> Rule fails Flaw {
+  claim if succeeds { result.says(entry) }
+
   if entry.subject == "" { fail Flaw.empty_subject }
   Rule {
     folder: FolderName.of(entry.folder) else fail Flaw.bad_folder,
@@ -53,6 +55,17 @@ pub fn Rule.new(entry: RuleConfig) -> Rule fails Flaw {
     spam: entry.spam,
     allows_notice: entry.notice,
   }
+}
+
+// It has this entry's folder, and exactly its conditions.
+pub spec fn Rule.says(self, entry: RuleConfig) -> Bool {
+  @folder == entry.folder
+    and @allows_notice == entry.notice
+    and @spam == entry.spam
+    and (@to is none) == (entry.to is none)
+    and (@from is none) == (entry.from is none)
+    and (@list is none) == (entry.list is none)
+    and (@subject is none) == (entry.subject is none)
 }
 
 fn recipient_key(text: Str) -> Text? { (try Address.parse(text)).key() }
