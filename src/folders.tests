@@ -262,6 +262,15 @@ test "whatever is in the way of a folder, that's logged and the copy is in the i
   })
 }
 
+test "a folder whose new/ is on another disk can't be written in" {
+  with_server(() => {
+    make_folders("ann", [".Junk"])
+    main_host().edit_disk(disk => disk.mount("mail/ann@x.test/.Junk/new"))
+    since = checkpoint()
+    expect mail(spam) == "250" and places() == ["ann/new"] and since.was_logged("folder Junk")
+  })
+}
+
 test "a broken mailbox gets the same reply, whether or not its mail is filed" {
   with_server(() => {
     write_file("mail/ann@x.test/{each("new", "cur", "tmp")}", "not a folder")
