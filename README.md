@@ -1,5 +1,5 @@
 # Final Mail Delivery Agent
-An LMTP server (RFC 2033) that sits behind a mail gateway. It takes one message for many recipients, resolves aliases and tagged addresses, stores a copy in each owner's Maildir if it fits, and answers separately for each recipient. For owners who are away, it writes notices to an outbox.
+An LMTP server (RFC 2033) that sits behind a mail gateway. It takes one message for many recipients, resolves aliases and tagged addresses, stores a copy in each owner's Maildir if it fits, in the folder that rules choose, and answers separately for each recipient. For owners who are away, it writes notices to an outbox.
 
 ## Running it
 Save this as config.json:
@@ -57,9 +57,54 @@ It's read at startup, so restart the server after a change.
 | `owners[].away.text`, `subject` | What the notice says. The subject is "Auto: I'm away" by default. |
 | `owners[].away.from`, `until` | Optional times, such as `2027-07-01T00:00:00+02:00`. |
 | `owners[].away.quiet_days` | From 1 to 365, and 7 by default. |
-| `aliases` | Each leads to one owner or to another alias. A tag is everything from the first `+`. It's ignored, unless the address is listed with that whole tag. |
+| `owners[].rules`, `rules` | The owner's own rules for filing mail, and everyone's. See below. |
+| `owners[].file_by_tag` | If true, a tag may pick a folder. It's false by default. |
+| `aliases` | Each leads to one owner or to another alias. A tag is everything from the first `+`. It doesn't change the owner, unless the address is listed with that whole tag. |
 
-A notice is due if the message was stored, isn't automatic, names one of the owner's addresses in To, Cc or Bcc (or their Resent- forms), and its sender has had no notice from that owner within the quiet period. NOTES.md has the finer rules, and the open questions.
+A notice is due if the message was stored, isn't automatic or spam, wasn't filed by a rule that forbids one, names one of the owner's addresses in To, Cc or Bcc (or their Resent- forms), and its sender has had no notice from that owner within the quiet period. NOTES.md has the finer rules and limits.
+
+## Filing mail into folders
+```json
+{
+  "owners": [
+    {"address": "ann@example.org", "file_by_tag": true, "rules": [
+      {"from": "@bank.example", "folder": "INBOX"},
+      {"to": "sales@example.org", "spam": false, "folder": "Sales", "notice": false},
+      {"list": "go.lists.example", "folder": "Lists/Go"},
+      {"from": "kim@example.net", "subject": "bill", "folder": "Bills"}
+    ]},
+    {"address": "bob@example.org"}
+  ],
+  "aliases": {"sales@example.org": "ann@example.org"},
+  "rules": [{"spam": true, "folder": "Junk"}]
+}
+```
+
+Here everyone's spam goes to Junk, except that Ann's first rule keeps her bank's mail in her inbox. Her sales mail goes to mail/ann@example.org/.Sales/new, and gets no away notice.
+
+A rule matches if all its conditions hold. The first match decides, trying the owner's rules before everyone's. The case of A to Z is ignored.
+
+| Field | Meaning |
+|-|-|
+| `folder` | Required. It has 1 to 200 ASCII letters, digits, spaces, hyphens and underscores, with `/` between levels. `Lists/Go` is the Maildir `.Lists.Go`, and is made when it's first needed. `INBOX`, in any case, is the inbox. |
+| `to` | One of the recipients that were accepted for this owner, before aliases are followed. Without a tag, it covers every tag. |
+| `from` | An address in From, compared in the same way, or `@domain` for exactly that domain. |
+| `list` | What's inside List-Id's angle brackets. |
+| `subject` | A part of the unfolded, decoded Subject. |
+| `spam` | True or false. Mail is spam if the first word of X-Spam-Flag, X-Spam or X-Spam-Status is "yes". |
+| `notice` | If false, the mail that this rule decides gets no away notice, and starts no quiet period. |
+
+If no rule matches and the owner has `file_by_tag`, the first of their recipients whose whole tag names an existing top-level folder picks it. So mail to ann+shop@example.org goes to Shop, if Ann has made that. A tag never makes a folder, and never picks Sent, Drafts or Trash. All other mail goes to the inbox.
+
+A mistake in a rule stops the server at startup, with exit code 2 and a sentence such as ``rule 2 for "ann@example.org" has a `to` that leads to no owner``.
+
+The limits of rules:
+- They only choose a folder. They can't forward, refuse or drop mail, and have no wildcards.
+- They read the header as far as its first unreadable line, and 256 KiB at most. If a field is repeated, any one may match.
+- They believe the header. A sender can forge From, or put a spam mark out of their sight, so have the gateway check From and add its marks at the top.
+- `Ä` and `ä` differ, and `from` sees only ASCII addresses.
+- If a folder can't be made or written in, as when it or its new/, cur/ or tmp/ is a link or a plain file, that's logged and the inbox is used. A disk that hangs, or fails at the last step, gives 451.
+- There may be any number. An ordinary message for 1,000 owners with 100 rules each takes 1 or 2 s, nearly all of it on the disk. If those are all `subject` rules, a header with 10,000 Subjects takes about 30 s.
 
 ## What's proved
 The numbers are those of the rules in NOTES.md. The proofs are about calls that don't panic, and take Stet's libraries at their word.
@@ -68,30 +113,34 @@ The numbers are those of the rules in NOTES.md. The proofs are about calls that 
 - Parsing commands, the loop that answers them, decoding the message and wording a reply are only tested.
 - Measuring a mailbox, and writing and moving a message, always go through the function that gives up on a hung disk. But no proof is about time. That hung mailboxes don't cost the others their copies is only tested.
 
-**Copies (2, 4, 5).** Each owner gets one attempt, in their own folder and against the quota that the config gives them. It publishes at most one file, and gives a 250 only after a durable move from that folder's tmp/ to its new/. A copy is written only if it fits beside the mailbox's measured size, and is refused for space only if it doesn't.
+**Copies (2, 4, 5).** Each owner gets one attempt, in their own mailbox and against the quota that the config gives them. It publishes at most one file, and gives a 250 only after a durable move from tmp/ to new/, in that mailbox or one of its folders. A copy is written only if it fits beside the mailbox's measured size, and is refused for space only if it doesn't.
 - Spelling out a path, writing a file's bytes, measuring a mailbox and taking turns at it are only tested.
 - A 451 doesn't prove that there's no copy, since one may run out of time just as it's stored.
+
+**Filing (8, 9, 10).** An owner's rules come only from their own entry in the config, in order. The first that matches, of those and then everyone's, gives the copy's folder and says whether a notice is allowed. A filed copy has the same bytes and passes the same quota. The inbox is tried in a rule's folder's place only if that folder couldn't be made or written in, or its new/ refused the move, and never after a move has succeeded. The only folder that a delivery may make, besides the mailbox and a Maildir's three parts, is the deciding rule's.
+- Reading the header, putting a condition in the form that's compared, refusing a bad rule and which folder a tag picks are only tested. So are telling a hang from a broken folder, refusing links, and that a folder's path stays inside the mailbox.
 
 **Aliases (4).** In any config that's accepted, an owner's address leads to that owner, and an alias to the same owner as the address that it stands for. An address that isn't listed leads where it would without its tag, or else nowhere.
 - Parsing an address, giving its spellings one key and accepting every sound config are only tested.
 
-**Automatic mail (6).** A notice never answers a bounce, a header with a mark, or mail whose envelope or From has a robot's name or an address with no domain. The claims have their own lists of those, in src/signs.stet. Other mail counts as personal, if its header and its From can be read.
+**Automatic mail (6).** A notice never answers a bounce, a header with a mark (including any of the three for spam), or mail whose envelope or From has a robot's name or an address with no domain. The claims have their own lists of those, in src/signs.stet. Other mail counts as personal, if its header and its From can be read.
 - Finding the header, splitting it into fields and addresses, and taking off a signature are only tested. Nothing shows that the lists cover every robot.
 
 **Quiet periods (7).** A notice is published only after the store has saved the start of a quiet period for that owner and that sender's key, at the store's own time. The record allows another exactly when the owner's `quiet_days` have passed, and forgets nothing within a year. The store also checks each date and removal at run time.
 - Giving all of a sender's addresses one key is only tested.
 
-**Notices that are due.** Once the final replies have been sent, a notice is tried for exactly those owners who got a personal message, are away, are named in its header and didn't send it. A first-time sender is due one, unless the owner already has 100,000 on record. One that's due is put in the outbox, unless the sender's address isn't safe to write to, or the disk or the store fails.
+**Notices that are due.** Once the final replies have been sent, a notice is tried for exactly those owners who got a personal message, are away, are named in its header, didn't send it and have no deciding rule that forbids one. A first-time sender is due one, unless the owner already has 100,000 on record. One that's due is put in the outbox, unless the sender's address isn't safe to write to, or the disk or the store fails.
 - Reading whom a header names, and the notice's text, are only tested.
 
 ## What's tested
-- src/model.tests draws whole configs and conversations, with two gateways, stray commands, a broken mailbox, restarts and changes of the clock. It compares every reply, mailbox and notice with a plain model.
+- src/model.tests draws whole configs and conversations, with rules, tags, two gateways, stray commands, a broken mailbox or folder, restarts and changes of the clock. It compares every reply, folder and notice with a plain model.
 - Senders and robots are tried in every mix of case, quotes, final dot, tag and up to two signatures, and senders through an alias too. Each robot's name, mark and addressee field has a test.
 - Simulations crash the server, cut the power, fill or hang the disk and race clients, and check that confirmed mail is kept whole, that quotas hold and that no notice is repeated.
 - A mailbox or the outbox is hung after each sync of a delivery, and up to 996 of a message's mailboxes at once. A mailbox is measured with links and strays in it, and while a reader moves a message.
-- test/run.py drives the built server at its largest sizes.
+- A folder and each of its parts is replaced by a file, three kinds of link and a read-only folder. Filing is also hung, raced, and put through crashes and power cuts.
+- test/run.py drives the built server at its largest sizes, and with 100,000 rules.
 
 A hang in the system call that renames a message, or in a write under `--data`, stops the whole server until it ends (see NOTES.md). A scene can't hang the removal of a draft, so that was only tried by hand.
 
 ## The code
-In src/, **talk** handles a connection, with **protocol**, **session** and **incoming** for commands, their order and the message's text. **directory** resolves addresses. **delivery** stores the copies, with **outcomes**, **quota** and **maildir**. **notices** writes away notices, with **automatic**, **away** and **history**. **signs** is only for claims.
+In src/, **talk** handles a connection, with **protocol**, **session** and **incoming** for commands, their order and the message's text. **directory** resolves addresses. **filing** chooses a folder, with **rule**, **header** and **folder**. **delivery** stores the copies, with **outcomes**, **quota** and **maildir**. **notices** writes away notices, with **automatic**, **away** and **history**. **signs** is only for claims.
