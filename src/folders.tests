@@ -264,7 +264,7 @@ test "whatever is in the way of a folder, that's logged and the copy is in the i
 
 test "a folder whose new/ is on another disk can't be written in" {
   with_server(() => {
-    make_folders("ann", [".Junk"])
+    main_host().run_function(() => io.make_folders("mail/ann@x.test/.Junk/new"))
     main_host().edit_disk(disk => disk.mount("mail/ann@x.test/.Junk/new"))
     since = checkpoint()
     expect mail(spam) == "250" and places() == ["ann/new"] and since.was_logged("folder Junk")
