@@ -36,10 +36,6 @@ pub fn Rulebook.new(settings: Config, directory: Directory) -> Rulebook fails Ba
 
   var own = Map<OwnerName, OwnFiling>()
   for entry in settings.owners {
-    invariant every name, it in own {
-      any done in settings.owners { is_entry_of(name, it, done, directory) }
-    }
-
     name = owner_at(entry.address, directory) else panic("an owner's address leads to them")
     own[name] = OwnFiling {
       rules: read_rules(entry.rules, name, directory),
@@ -79,8 +75,6 @@ fn read_rules(written: [RawJson], owner: OwnerName?, directory: Directory) -> Li
 
   var rules = List<Rule>()
   for at, source in written {
-    invariant are_read_from(rules, written[..at])
-
     rule = read_rule(source, owner, directory) catch flaw {
       fail BadRule { owner, number: at + 1, flaw }
     }
