@@ -1,8 +1,7 @@
 # Notes
 
 ## Open questions about the spec
-- **Is a rule's `from` malformed if it has no domain?** Here it is, since `"from": "bank.test"` is most likely a slip for `@bank.test`. So no rule can name an author such as a bare MAILER-DAEMON.
-- **Does the tag `+inbox` pick the inbox?** Here it does, as INBOX is the inbox's name, so a later recipient's tag isn't tried. The alternative is to pass over it.
+- **Which copy does a stand-in get if the message is addressed to them too?** Rule 4 allows only one, and here it's their own. So it has their own X-Original-To, may get their notice, and goes on to their own stand-in. The alternative is to treat it as the away owner's mail, which would cost them all three.
 
 ## Rules that must always hold
 1. Every accepted recipient gets exactly one final reply, in the order they were accepted, and it's about that recipient's own mailbox.
@@ -15,12 +14,14 @@
 8. Filing only chooses where in my own mailbox my copy goes. No rule or broken folder loses it or doubles it.
 9. Nothing that a sender writes can make a folder that no rule names, or put mail outside my mailbox.
 10. The first rule that matches decides, and nobody else's own rules affect my mail.
+11. Once mail that reached me while I was away is confirmed, my stand-in has it too, unless it's spam or the log says why not.
+12. My mail is copied only to the stand-in that I named, and only while I'm away.
 
 ## Other rules
 ### The protocol
 - The mailbox is weighed when the message has arrived, so RCPT accepts an owner whose mailbox is full.
 - A recipient that's given twice is accepted twice, and gets two final replies and one copy.
-- Each transaction is a message of its own. If the gateway splits a message's recipients over two, an owner with an address in each gets two copies.
+- Each transaction is a message of its own. If the gateway splits a message's recipients over two, an owner with an address in each gets two copies. So does a stand-in who gets one by each, as when the gateway tries again for an away owner whose mailbox was full.
 - An alias names one owner, so expand groups at the gateway.
 - A tag begins at the first plus sign, even if a listed address has one. So if ann@ and ann+kid@ are two owners, mail to ann+kid+shop@ goes to Ann.
 - Addresses are ASCII, of up to 512 bytes. Case, quotes, a source route and a domain's final dot make no difference.
@@ -44,11 +45,11 @@
 - A header line is unreadable if it's neither a field nor an indented continuation of one. Conditions see nothing from there on, and nothing past 256 KiB, not even a word that the limit cuts in two.
 - Mail is spam if the first word of any X-Spam-Flag, X-Spam or X-Spam-Status is "yes". Spaces, commas, semicolons and comments come between words.
 - `from` reads each address in From as it's written, with any signature, and skips those that aren't ASCII. `list` reads the last pair of angle brackets that isn't in a comment.
-- A tag picks only a real folder whose name a rule could give, and never a link. It's the tag of an accepted recipient, even one that's listed with that tag, and never that of an alias's target.
+- A tag picks only a real folder whose name a rule could give, and never a link. It's the tag of an accepted recipient, even one that's listed with that tag, and never that of an alias's target. The tag `+inbox` picks the inbox, so later tags aren't tried.
 - A rule's folder is spelled exactly, so `Sales` isn't `.sales`. `Lists/Go` doesn't make `Lists`. A folder that lacks new/, cur/ or tmp/ is given them.
 - If a folder can't be made or written in, that's logged and the copy goes to the inbox. A disk that hangs, or fails at the last step, gives 451.
 - A mailbox that gets 451 for its own new/, cur/ or tmp/ gets it for filed mail too. So does one with a quota and a folder that can't be read, since it can't be measured.
-- The server doesn't start if a rule has a missing or bad folder, an unknown field, an empty or malformed condition, or a `to` that leads to no owner or, in an owner's rule, to someone else. A null is malformed, and so is a `list` with spaces or angle brackets.
+- The server doesn't start if a rule has a missing or bad folder, an unknown field, an empty or malformed condition, or a `to` that leads to no owner or, in an owner's rule, to someone else. A null is malformed, and so are a `from` with no domain and a `list` with spaces or angle brackets.
 
 ### Away notices
 - A message counts as automatic if it has no sender, a sender with no domain, a robot's name as its sender or in From (such as mailer-daemon, noreply, owner-x or x-request, even with dots or underscores for hyphens, or behind a signature), or a mark in its header (such as Auto-Submitted, Precedence: bulk, List-Id or X-Spam-Flag). src/automatic.stet has the whole lists. So does spam, with or without rules, and a message whose header is over 256 KiB or can't all be read, or whose From has no address or one that can't be read.
@@ -60,6 +61,17 @@
 - A notice is remembered for a year. An owner who has answered 100,000 senders in that time answers no new ones until some are forgotten.
 - A notice that can't be written is logged, and isn't tried again until the sender's next message. If only its move into new/ failed, that's after the quiet period.
 - A connection's next command waits for the last message's notices, which is minutes if the outbox hangs.
+
+### Stand-ins
+- While an owner is away, each message that's stored for them is also stored for their `stand_in`, whether or not it gets a notice. Spam is never copied, with or without rules. The time that counts is when the message has arrived.
+- The stand-in's copy has their own address in Delivered-To and the away owner's X-Original-To, and counts toward the stand-in's quota.
+- It's filed by the stand-in's rules and then everyone's. No `to` holds of it, and no tag picks its folder.
+- It gets no notice from the stand-in, and goes no further if they're away too.
+- If it doesn't fit or can't be written, that's logged with both owners' names. It isn't tried again, has no reply of its own and changes no reply.
+- Someone who stands in for several of a message's owners gets one copy, with the X-Original-To of the first whose own was stored.
+- A stand-in who is a recipient too gets only their own copy. If that's refused, it's logged as above, and their own reply tells the gateway.
+- Stand-ins' copies are written after all the recipients' own, in what's left of the 9 minutes. The final replies wait for them, which is minutes if a stand-in's mailbox hangs.
+- The server doesn't start if a `stand_in` isn't an address, leads to no owner or leads back to its own owner, even if the time away is over. A null means no stand-in. An alias or a tag there only says who it is, and two owners may stand in for each other.
 
 ### Limits
 - After a crash, mail may arrive twice, but is never lost. An away notice may be lost, but is never repeated. The same goes for a disk that fails at the last step: a copy may be stored and still get 451, and a notice may start its quiet period and never reach the outbox.
