@@ -1,5 +1,5 @@
 // An owner's time away, and the notice that says so (RFC 3834).
-import json { Json }
+import json { Json, RawJson }
 import smtp
 import ./automatic { PersonalMail }
 
@@ -15,6 +15,7 @@ pub data Away is Json {
   from: Moment? = none,
   until: Moment? = none,
   quiet_days: QuietDays = 7,
+  stand_in: RawJson? = none,  // directory.stet reads it, so that any mistake can name the owner.
 }
 
 pub fn Away.covers(self, now: Moment) -> Bool {

@@ -1,4 +1,5 @@
 // Who has a mailbox here, and which addresses lead to it.
+import json { RawJson }
 import smtp
 import ./address { Address }
 import ./away { Away }
@@ -12,6 +13,7 @@ pub data Owner { name: OwnerName, address: smtp.Address, quota: Size?, away: Awa
 pub type Directory {
   owners: Owners,
   routes: Map<Text, OwnerName>,  // by the key of each owner's address and of each alias
+  stand_ins: Map<OwnerName, OwnerName> = Map(),  // by the owner who named them
 }
   claim every name, owner in @owners { owner.name == name }
   claim every _, name in @routes { @owners.has(name) }
@@ -19,13 +21,16 @@ pub type Directory {
 // A mistake in the config, with the address that it's about.
 pub data Mistake { address: Text, problem: Problem }
 
-pub table Problem | words: Str {
-  not_an_address  | "isn't an address"
-  unfit_for_owner | "can't name a mailbox"
-  listed_twice    | "is listed twice"
-  never_away      | "is away until a time that isn't after the start"
-  leads_nowhere   | "is an alias that leads to no owner"
-  goes_in_circles | "is an alias that leads round in a circle"
+pub table Problem  | words: Literal {
+  not_an_address   | "isn't an address"
+  unfit_for_owner  | "can't name a mailbox"
+  listed_twice     | "is listed twice"
+  never_away       | "is away until a time that isn't after the start"
+  leads_nowhere    | "is an alias that leads to no owner"
+  goes_in_circles  | "is an alias that leads round in a circle"
+  bad_stand_in     | "has a `stand_in` that isn't an address"
+  unknown_stand_in | "has a `stand_in` that leads to no owner"
+  own_stand_in     | "has a `stand_in` that leads back to that owner"
 }
 
 // An address's key, with its tag and without.
@@ -74,7 +79,9 @@ pub fn Directory.new(settings: Config) -> Directory fails Mistake {
     one_more_step_changes_nothing(key, aliases.size, aliases, owners)
   }
 
-  Directory { routes: find_routes(aliases, owners), owners }
+  directory = Directory { routes: find_routes(aliases, owners), owners }
+  stand_ins = directory.find_stand_ins()
+  Directory { ..directory, stand_ins }
 }
 
 spec fn has_settings(owners: Owners, key: Text, entry: OwnerConfig) -> Bool {
@@ -161,6 +168,29 @@ fn find_routes(aliases: Aliases, owners: Owners) -> Map<Text, OwnerName> fails M
   routes
 }
 
+fn Directory.find_stand_ins(self) -> Map<OwnerName, OwnerName> fails Mistake {
+  var found = Map<OwnerName, OwnerName>()
+  for name, owner in @owners {
+    if owner.away is some(away) and away.stand_in is some(written) and written.text() != "null" {
+      found[name] = @read_stand_in(name, written)
+    }
+  }
+
+  found
+}
+
+fn Directory.read_stand_in(self, owner: OwnerName, written: RawJson) -> OwnerName fails Mistake {
+  address = Text(owner)
+  named = address_in(written) else fail Mistake { address, problem: :bad_stand_in }
+  stand_in = @resolve(named) else fail Mistake { address, problem: :unknown_stand_in }
+  if stand_in == owner { fail Mistake { address, problem: :own_stand_in } }
+  stand_in
+}
+
+fn address_in(written: RawJson) -> Address? {
+  Address.parse(try json.try_decode<Text>(written.text()))
+}
+
 fn read_keys(text: Str) -> Keys {
   keys_of(text) else fail Mistake { address: text, problem: :not_an_address }
 }
@@ -229,5 +259,11 @@ pub fn Directory.owner(self, name: OwnerName) -> read Owner {
 }
 
 pub spec fn Directory.away(self, name: OwnerName) -> Away? { (try @owners.get(name)).away }
+
+// Who stands in for this owner at this time, if anyone does.
+pub fn Directory.stand_in(self, name: OwnerName, now: Moment) -> OwnerName? {
+  stand_in = try @stand_ins.get(name)
+  if @owner(name).away is some(away) and away.covers(now) { stand_in } else { none }
+}
 
 pub fn Directory.owner_names(self) -> List<OwnerName> { @owners.keys() }

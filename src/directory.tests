@@ -101,3 +101,47 @@ test "a mistake in the owners is refused" {
     [each("ann", "..", "a/b@x.test", ".a@x.test", `"a b"@x.test`)],
   ) fails Mistake { problem: :unfit_for_owner, .. }
 }
+
+// Ann is away from second 10 until second 20. `stand_in` is JSON.
+fn directory_where_ann_names(stand_in: Str) -> Directory {
+  Directory.new(
+    json.decode<Config>(
+      `
+        {"owners": [
+          {"address": "Ann@x.test", "away": {"text": "", "stand_in": STAND_IN,
+            "from": "1970-01-01T00:00:10Z", "until": "1970-01-01T00:00:20Z"}},
+          {"address": "bob@x.test", "away": {"text": "", "stand_in": "ann@x.test"}}
+        ],
+        "aliases": {"desk": "bob@x.test", "ann+desk@x.test": "desk", "bob+ann@x.test": "ann@x.test"}}
+        `.replace("STAND_IN", stand_in)
+    )
+  )
+}
+
+fn Directory.stand_in_for(self, name: Str, second: Int) -> Text {
+  Text(@stand_in(OwnerName(name), Moment.from_seconds(second)) else return "nobody")
+}
+
+test "a stand-in is whoever their address leads to, and only for the time away" {
+  directory = directory_where_ann_names(each(`"BOB+a@x.test."`, `"desk"`, `"ann+desk@x.test"`))
+  expect [9, 10, 19, 20].map(second => directory.stand_in_for("ann@x.test", second))
+    == ["nobody", "bob@x.test", "bob@x.test", "nobody"]
+  expect directory.stand_in_for("bob@x.test", 10) == "ann@x.test"
+}
+
+expect directory_where_ann_names(" null ").stand_in_for("ann@x.test", 10) == "nobody"
+
+test "a mistake in a stand-in is refused, with the owner's address" {
+  (written, problem) = each(
+    (`""`, Problem.bad_stand_in),
+    (`"Bob <bob@x.test>"`, Problem.bad_stand_in),
+    ("7", Problem.bad_stand_in),
+    (`["bob@x.test"]`, Problem.bad_stand_in),
+    (`"bob"`, Problem.unknown_stand_in),
+    (`"null"`, Problem.unknown_stand_in),
+    (`"ann@x.test"`, Problem.own_stand_in),
+    (`"bob+ann@x.test"`, Problem.own_stand_in),
+  )
+  expect directory_where_ann_names(written) fails Mistake(e)
+    and e == Mistake { address: "ann@x.test", problem }
+}
