@@ -69,7 +69,8 @@ pub fn deliver(site: Site, envelope: Envelope, message: [u8]) -> List<Receipt> {
   deliver_to_each(site, envelope, recipients, header_for(site, recipients, message), message)
 }
 
-fn deliver_to_each(
+// Tries one copy for each of `recipients`. Only those in the envelope count for `to` and for tags.
+pub fn deliver_to_each(
   site: Site,
   envelope: Envelope,
   recipients: [Recipient],

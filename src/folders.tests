@@ -6,7 +6,7 @@ import server/scenarios {
   checkpoint, main_host, power_loss, read_file, set_disk_fault, start, wait, write_file,
 }
 import ./main
-import ./scenes { arguments, codes, files_in, inbox, paths_in, post }
+import ./scenes { arguments, codes, files_in, inbox, places, post }
 
 with scenarios
 
@@ -38,14 +38,6 @@ const spam = letter("X-Spam: Yes\n")
 
 fn mail(message: Str, to: [Str] = ["ann@x.test"], connection: Str = "gateway") -> Text {
   codes(post("zed@y.test", to, message, connection))
-}
-
-// Where each of this server's files is, such as "ann/new" or "bob/.Junk/new", in order.
-fn places() -> List<Text> {
-  paths_in("mail")
-    .filter(path => path.contains(".lmtpd,"))
-    .map(path => path.cut_last('/').0.trim_prefix("mail/").replace("@x.test", ""))
-    .sorted()
 }
 
 fn notices() -> Int { files_in("outbox/new").size }

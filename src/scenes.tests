@@ -49,3 +49,11 @@ pub fn files_in(folder: Str) -> List<Text> {
 
 // The new messages of the owner at x.test who has this name.
 pub fn inbox(name: Str) -> List<Text> { files_in("mail/{name}@x.test/new") }
+
+// Where each of this server's files is, such as "ann/new" or "bob/.Junk/new", in order.
+pub fn places() -> List<Text> {
+  paths_in("mail")
+    .filter(path => path.contains(".lmtpd,"))
+    .map(path => path.cut_last('/').0.trim_prefix("mail/").replace("@x.test", ""))
+    .sorted()
+}

@@ -1,7 +1,8 @@
 // These tests run the real main, and look at what reaches the stand-ins of owners who are away.
-import server/scenarios { run_command }
+import io
+import server/scenarios { checkpoint, main_host, remove_file, run_command, write_file }
 import ./main
-import ./scenes { arguments }
+import ./scenes { arguments, codes, files_in, inbox, places, post }
 
 with scenarios
 
@@ -27,6 +28,31 @@ fn with_stand_in(was: Str, address: Str) -> Text {
   owners.replace("\"stand_in\": \"{was}\"", "\"stand_in\": \"{address}\"")
 }
 
+fn with_config(text: Str, scenario: fn()) {
+  scenarios.run(main.main, settings: arguments, files: [("config.json", text)], scenario)
+}
+
+fn with_server(scenario: fn()) { with_config(owners, scenario) }
+
+fn letter(fields: Str = "", from: Str = "zed@y.test", to: Str = "ann@x.test") -> Text {
+  "From: {from}\nTo: {to}\n{fields}\nHi\n"
+}
+
+fn mail(message: Str, to: [Str] = ["ann@x.test"], connection: Str = "gateway") -> Text {
+  codes(post("zed@y.test", to, message, connection))
+}
+
+// The owner of each notice in the outbox, in order.
+fn notices() -> List<Text> {
+  files_in("outbox/new")
+    .flat_map(notice => notice.lines().filter_map(it => it.strip_prefix("From: ").map(a => copy a)))
+    .sorted()
+}
+
+fn left_out(owner: Str, stand_in: Str, reason: Str) -> Text {
+  "the mail of \"{owner}@x.test\" to the stand-in \"{stand_in}@x.test\": {reason}"
+}
+
 // ## Starting
 
 test "a bad stand-in stops the server, which names the owner, even if their time away is over" {
@@ -42,5 +68,151 @@ test "a bad stand-in stops the server, which names the owner, even if their time
     outcome = run_command(arguments.join(" "))
     expect outcome.exit_code == 2
     expect outcome.stderr.contains("\"{owner}@x.test\" has a `stand_in` that {reason}")
+  })
+}
+
+test "two owners may stand in for each other, and a tag only says who the stand-in is" {
+  with_config(with_stand_in("desk@x.test", "cy+ann@x.test"), () => {
+    expect mail(letter()) == "250" and places() == ["ann/new", "cy/new"]
+  })
+}
+
+// ## What's copied
+
+test "the stand-in gets each message under their own name, whether or not it gets a notice" {
+  with_server(() => {
+    expect mail(letter(), ["sales@x.test"]) == "250"
+    expect places() == ["ann/.Sales/new", "bob/new"] and notices() == ["ann@x.test"]
+    expect inbox("bob") is [bobs]
+      and bobs.contains("\nDelivered-To: bob@x.test\nX-Original-To: sales@x.test\n")
+      and files_in("mail/ann@x.test") == [bobs.replace("bob@", "ann@")]
+
+    expect mail(letter(), ["sales@x.test"]) == "250"
+    expect places() == ["ann/.Sales/new", "ann/.Sales/new", "bob/new", "bob/new"]
+    expect notices() == ["ann@x.test"]
+  })
+}
+
+test "automatic mail is copied" {
+  (sender, fields) = each(("", ""), ("zed@y.test", "List-Id: <go.lists.test>\n"))
+  with_server(() => {
+    expect codes(post(sender, ["ann@x.test"], letter(fields))) == "250"
+    expect places() == ["ann/new", "bob/new"] and notices().is_empty()
+  })
+}
+
+test "spam isn't copied, even where nobody has rules" {
+  no_rules = `
+    {"owners": [{"address": "ann@x.test", "away": {"text": "Away", "stand_in": "bob@x.test"}},
+      {"address": "bob@x.test"}]}
+    `
+  mark = each("X-Spam-Flag: YES\n", "X-Spam: yes\n", "X-Spam-Status: Yes, score=9\n")
+  with_config(each(owners, no_rules), () => {
+    expect mail(letter(mark)) == "250" and places() == ["ann/new"] and notices().is_empty()
+  })
+}
+
+test "nothing is copied after the time away, or before it" {
+  time = each(`"until": "2020-01-01T00:00:00Z"`, `"from": "2090-01-01T00:00:00Z"`)
+  with_config(owners.replace(`"until": "2020-01-01T00:00:00Z"`, time), () => {
+    expect mail(letter(), ["dee@x.test"]) == "250" and places() == ["dee/new"]
+  })
+}
+
+test "a stand-in who is away too sends no notice, and the copy goes no further" {
+  with_server(() => {
+    expect mail(letter(to: "cy@x.test, ann@x.test"), ["cy@x.test"]) == "250"
+    expect places() == ["ann/new", "cy/new"] and notices() == ["cy@x.test"]
+
+    expect mail(letter()) == "250" and notices() == ["ann@x.test", "cy@x.test"]
+  })
+}
+
+test "mail that the owner's own mailbox refuses isn't copied until it's sent again" {
+  with_server(() => {
+    write_file("mail/ann@x.test/cur/1.a.b", "x".repeat(5_000))
+    expect mail(letter()) == "452" and places().is_empty()
+
+    remove_file("mail/ann@x.test/cur/1.a.b")
+    expect mail(letter()) == "250" and places() == ["ann/new", "bob/new"]
+  })
+}
+
+// ## Filing
+
+test "the copy is filed by the stand-in's rules, and not by the owner's rules or tags" {
+  (from, to, bobs) =
+    each(("kim@y.test", "ann@x.test", "bob/.Kim/new"), ("zed@y.test", "ann+shop@x.test", "bob/new"))
+  with_server(() => {
+    main_host().run_function(() => io.make_folders("mail/bob@x.test/.Shop"))
+    expect mail(letter("Subject: bill\n", from), [to]) == "250"
+    expect places() == ["ann/.Bills/new", bobs]
+  })
+}
+
+test "the stand-in's rules read the header, even if no recipient has any" {
+  with_config(owners.replace(`{"to": "sales@x.test", "folder": "Sales"}`, ""), () => {
+    expect mail(letter("Subject: bill\n"), ["cy@x.test"]) == "250"
+    expect places() == ["ann/.Bills/new", "cy/new"]
+  })
+}
+
+test "everyone's rules file the copy, but no `to` holds of it" {
+  rules = `
+    {"to": "desk@x.test", "folder": "Desk"}, {"to": "bob@x.test", "folder": "Bob"},
+    {"from": "@y.test", "folder": "Y", "notice": false}
+    `
+  with_config(owners.replace(`{"to": "sales@x.test", "folder": "Sales"}`, rules), () => {
+    expect mail(letter()) == "250"
+    expect places() == ["ann/.Y/new", "bob/.Y/new"] and notices().is_empty()
+  })
+}
+
+// ## One copy each
+
+test "a stand-in who is a recipient too gets only their own copy, with its notice and stand-in" {
+  to = if each(true, false) { ["cy@x.test", "sales@x.test"] } else { ["sales@x.test", "cy@x.test"] }
+  with_server(() => {
+    expect mail(letter(to: "cy@x.test, ann@x.test"), to) == "250 250"
+    expect places() == ["ann/.Sales/new", "bob/new", "cy/new"]
+    expect inbox("bob")[0].contains("X-Original-To: sales@x.test\n")
+    expect notices() == ["ann@x.test", "cy@x.test"]
+  })
+}
+
+test "a stand-in for two owners gets one copy, for the first whose own was stored" {
+  (used, replies, original) = each((0, "250 250 250", "ann+a"), (5_000, "452 250 452", "dee"))
+  with_config(owners.replace("2020", "2090"), () => {
+    write_file("mail/ann@x.test/cur/1.a.b", "x".repeat(used))
+    expect mail(letter(), ["ann+a@x.test", "dee@x.test", "ann@x.test"]) == replies
+    expect inbox("bob") is [bobs] and bobs.contains("X-Original-To: {original}@x.test\n")
+  })
+}
+
+// ## Copies that are left out
+
+test "a copy that doesn't fit or can't be written is logged, and changes no reply or notice" {
+  (body, in_the_way, reason) = each(
+    ("x".repeat(2_000), "bob@x.test/index", "it's larger than the whole quota"),
+    ("Hi", "bob@x.test/cur/1.a.b", "the mailbox is full"),
+    ("Hi", "bob@x.test", "it couldn't be written"),
+  )
+  with_server(() => {
+    write_file("mail/{in_the_way}", "x".repeat(900))
+    since = checkpoint()
+    expect mail(letter().replace("Hi", body)) == "250"
+    expect places() == ["ann/new"] and notices() == ["ann@x.test"]
+    expect since.was_logged(left_out("ann", "bob", reason))
+  })
+}
+
+test "each owner's missing copy is logged, even if the stand-in has a reply of their own" {
+  with_config(owners.replace("2020", "2090"), () => {
+    write_file("mail/bob@x.test/cur/1.a.b", "x".repeat(900))
+    since = checkpoint()
+    expect mail(letter(), ["ann@x.test", "dee@x.test", "bob@x.test"]) == "250 250 452"
+    expect ["ann", "dee"].all(
+      owner => since.was_logged(left_out(owner, "bob", "the mailbox is full"))
+    )
   })
 }

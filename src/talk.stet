@@ -11,6 +11,7 @@ import ./protocol
 import ./replies { Reply }
 import ./session { Session }
 import ./site { Site }
+import ./stand_ins
 
 const max_line_size = 4_096  // RFC 5321 asks for 512 bytes, and more for each extension.
 
@@ -88,8 +89,7 @@ fn receive(edit connection: listener.Connection, site: Site, envelope: Envelope)
   // A shutdown waits for this, since the gateway would send a copy again if it had no reply.
   tasks.uncanceled(max_reply_time, () => {
     receipts = match message {
-      some(content) =>
-        tasks.limit_waits(max_delivery_time, () => delivery.deliver(site, envelope, content))
+      some(content) => tasks.limit_waits(max_delivery_time, () => store(site, envelope, content))
       none => envelope.recipients.map(it => Receipt { owner: it.owner, outcome: :too_large })
     }
 
@@ -99,6 +99,14 @@ fn receive(edit connection: listener.Connection, site: Site, envelope: Envelope)
     // Notices come after the replies, so that a slow outbox doesn't hold those up.
     if message is some(content) { notices.answer(site, envelope.sender, content, receipts) }
   })
+}
+
+// The stand-ins' copies come last, so that they can't hold up a recipient's own.
+fn store(site: Site, envelope: Envelope, message: [u8]) -> List<Receipt> {
+  arrived = Clock.now()
+  receipts = delivery.deliver(site, envelope, message)
+  stand_ins.hand_over(site, envelope, message, receipts, arrived)
+  receipts
 }
 
 spec fn was_read(message: [u8]) -> Bool {
