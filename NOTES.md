@@ -70,7 +70,7 @@
 - If it doesn't fit or can't be written, that's logged with both owners' names. It isn't tried again, has no reply of its own and changes no reply.
 - Someone who stands in for several of a message's owners gets one copy, with the X-Original-To of the first whose own was stored.
 - A stand-in who is a recipient too gets only their own copy. If that's refused, it's logged as above, and their own reply tells the gateway.
-- Stand-ins' copies are written after all the recipients' own, in what's left of the 9 minutes. The final replies wait for them, which is minutes if a stand-in's mailbox hangs.
+- Stand-ins' copies are written after all the recipients' own, in what's left of the 9 minutes, and all start within two thirds of that. The final replies wait for them, which is minutes if a stand-in's mailbox hangs.
 - The server doesn't start if a `stand_in` isn't an address, leads to no owner or leads back to its own owner, even if the time away is over. A null means no stand-in. An alias or a tag there only says who it is, and two owners may stand in for each other.
 
 ### Limits

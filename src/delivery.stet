@@ -80,11 +80,13 @@ pub fn deliver_to_each(
   claim result.size == recipients.size
   claim every i, it in recipients { result[i].owner == it.owner }
 
+  // The stand-ins' copies have only the time that the recipients' own have left them.
+  last_start = min(latest_start, tasks.deadline_left() / 3 * 2)
   with Writers = semaphore.Semaphore.new(max_copies_at_once) {
     tasks.map_index(recipients.size, at => {
       // Mailboxes that hang may hold every permit, so a copy goes ahead without one when its time
       // comes. Those times are spread out, or a disk that's only slow would be swamped.
-      patience = latest_start * at / recipients.size
+      patience = last_start * at / recipients.size
       recipient = recipients[at]
       (outcome, allows_notice) = semaphore.with_permit(
         Writers,

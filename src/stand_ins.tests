@@ -1,6 +1,11 @@
 // These tests run the real main, and look at what reaches the stand-ins of owners who are away.
+import file_details
 import io
-import server/scenarios { checkpoint, main_host, remove_file, run_command, write_file }
+import tasks
+import server/scenarios {
+  checkpoint, main_host, move_clock, power_loss, remove_file, run_command, send_sigterm,
+  set_disk_fault, start, wait, write_file,
+}
 import ./main
 import ./scenes { arguments, codes, files_in, inbox, places, post }
 
@@ -214,5 +219,125 @@ test "each owner's missing copy is logged, even if the stand-in has a reply of t
     expect ["ann", "dee"].all(
       owner => since.was_logged(left_out(owner, "bob", "the mailbox is full"))
     )
+  })
+}
+
+// ## Hangs, races and crashes
+
+test "a stand-in's mailbox that hangs delays the reply, and changes nothing else" {
+  with_server(() => {
+    write_file("mail/bob@x.test/index", "")
+    set_disk_fault(:stalled("mail/bob@x.test"))
+    since = checkpoint()
+    (replies, _) = tasks.all(
+      () => mail(letter(), ["ann@x.test", "dee@x.test"]),
+      () => {
+        wait(1s)
+        expect places() == ["ann/new", "dee/new"]
+        expect mail(letter(), ["dee@x.test"], "other") == "250"
+      },
+    )
+    expect replies == "250 250" and notices() == ["ann@x.test"]
+    expect since.was_logged(left_out("ann", "bob", "it couldn't be written"))
+  })
+}
+
+// The message is for 20 owners who are away, and then for some whose mailboxes hang. So do those of
+// all the stand-ins but the last. A scene stalls only one path, so they all have a link to it.
+test "however many mailboxes hang, a stand-in whose own is sound gets their copy in time" {
+  away = List.filled_by(20, i => "away{i}@x.test")
+  stuck = List.filled_by(each(0, 9, 100), i => "stuck{i}@x.test")
+  hung = stuck + away[..19].map(it => "for-{it}")
+  entries = away.map(it => "\{'address': '{it}', 'away': \{'text': '', 'stand_in': 'for-{it}'}}")
+    + (hung + ["for-away19@x.test"]).map(it => "\{'address': '{it}', 'quota_bytes': 1000}")
+  with_config("\{'owners': [{entries.join(",")}]}".replace("'", `"`), () => {
+    write_file("stuck", "")
+    main_host().run_function(() => {
+      for address in hung {
+        io.make_folders("mail/{address}/cur")
+        file_details.make_hard_link("stuck", "mail/{address}/cur/1.a.b")
+      }
+    })
+
+    set_disk_fault(:stalled("stuck"))
+    since = checkpoint()
+    recipients = away + stuck
+    expect mail(letter(), recipients.map(it => it[..]))
+      == (away.map(_ => "250") + stuck.map(_ => "451")).join(" ")
+    expect checkpoint().at - since.at < 600_000 and inbox("for-away19").size == 1
+    for i in 0..19 {
+      expect since.was_logged(left_out("away{i}", "for-away{i}", ""))
+    }
+  })
+}
+
+test "the time that counts is when the message arrived, however long the disk takes" {
+  (edge, expected) = each(("until", 1), ("from", 0))
+  trip = "\"{edge}\": \"2027-03-01T10:00:00Z\""
+  with_config(owners.replace(`"until": "2020-01-01T00:00:00Z"`, trip), () => {
+    set_disk_fault(:slow(2s))
+    (reply, _) = tasks.all(
+      () => mail(letter(), ["dee@x.test"]),
+      () => {
+        wait(1s)
+        move_clock(2h)
+      },
+    )
+    expect reply == "250" and inbox("bob").size == expected
+  })
+}
+
+test "copies and the stand-in's own mail can't share the same free space" {
+  message = letter().replace("Hi", "x".repeat(200))  // Bob has room for two.
+  with_server(() => {
+    since = checkpoint()
+    replies = simulate(only: [], () => {
+      to = ["ann@x.test", "bob@x.test", "ann@x.test"]
+      tasks.map_index(3, i => mail(message, [to[i]], "gateway-{i}"))
+    })
+
+    expect replies[0] == "250" and replies[2] == "250" and inbox("bob").size == 2
+    expect since.was_logged(left_out("ann", "bob", "the mailbox is full")) == (replies[1] == "250")
+  })
+}
+
+test "two owners who stand in for each other don't wait for each other's mailbox" {
+  mutual = `"quota_bytes": 1000, "away": {"text": "Away", "stand_in": "ann@x.test"},`
+  with_config(owners.replace(`"quota_bytes": 1000,`, mutual), () => {
+    to = ["ann@x.test", "bob@x.test"]
+    replies =
+      simulate(only: [], () => tasks.map_index(2, i => mail("Hi\n", [to[i]], "gateway-{i}")))
+    expect replies == ["250", "250"] and places() == ["ann/new", "ann/new", "bob/new", "bob/new"]
+  })
+}
+
+test "a shutdown waits for the stand-in's copy" {
+  with_server(() => {
+    set_disk_fault(:slow(2s))  // Both copies take 22 s, and a scene kills the server after 30.
+    (replies, _) = tasks.all(
+      () => mail("Hi\n"),
+      () => {
+        wait(100ms)
+        send_sigterm()
+      },
+    )
+    expect replies == "250 421" and places() == ["ann/new", "bob/new"]
+  })
+}
+
+// This runs many times, with a crash, a power loss, a full disk or a failed sync at each step.
+test "whatever fails, the stand-in has confirmed mail whole, or the log says why not" {
+  with_server(() => {
+    since = checkpoint()
+    reply = simulate(() => mail("Hi\n"))
+    expect mail("Later\n", ["dee@x.test"]) == "250"
+    power_loss()
+    start([])
+
+    copies = inbox("bob")
+    expect copies.size <= inbox("ann").size <= 1 and copies.all(it => it.ends_with("\nHi\n"))
+    if reply == "250" {
+      expect copies.size == 1 or since.was_logged(left_out("ann", "bob", ""))
+    }
   })
 }
