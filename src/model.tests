@@ -3,7 +3,7 @@
 // server's code. It knows who is meant because each address and header is drawn as a value.
 import io
 import server/scenarios {
-  close, kill, main_host, move_clock, power_loss, remove_file, start, write_file,
+  checkpoint, close, kill, main_host, move_clock, power_loss, remove_file, start, write_file,
 }
 import ./main
 import ./scenes { arguments, codes, files_in, paths_in, send }
@@ -75,7 +75,14 @@ data Rule { to: (Local, Label?)?, sign: Sign?, folder: Folder, is_silent: Bool }
 
 type Rules = List<Rule> where it.size <= 3
 
-data Settings { quota: Quota, absence: Absence, pace: Pace, rules: Rules, files_by_tag: Bool }
+data Settings {
+  quota: Quota,
+  absence: Absence,
+  pace: Pace,
+  stand_in: (Local, Label?)?,
+  rules: Rules,
+  files_by_tag: Bool,
+}
 
 // An alias stands for an owner, or for the alias before it, so none goes in circles.
 data Target { person: Person, is_chained: Bool, has_tag: Bool }
@@ -109,6 +116,13 @@ fn Setup.rules_of(self, person: Person?) -> List<Rule> {
   })
 }
 
+// An owner's stand-in as it's written and who that is, or none if it would stop the server.
+fn Setup.stand_in_of(self, person: Person) -> (Name, Person)? {
+  (local, label) = try @owners[Int(person)].stand_in
+  other = try @owner(local, label is not none)
+  if other == person { none } else { (local.labeled(label), other) }
+}
+
 fn Local.labeled(self, label: Label?) -> Name {
   name = @address()
   if label is some(it) { Name { ..name, local: "{name.local}+{it.name}" } } else { name }
@@ -126,9 +140,10 @@ fn Setup.rules_json(self, person: Person?) -> Text {
   "'rules': [{@rules_of(person).map(rule => rule.json()).join(", ")}]"
 }
 
-fn Settings.json(self, person: Person, rules: Str) -> Text {
+fn Settings.json(self, person: Person, rules: Str, stand_in: Name?) -> Text {
   quota = if @quota.bytes is some(bytes) { ", 'quota_bytes': {bytes}" } else { "" }
   notice = "'text': '{person.name} is away', 'quiet_days': {@pace.quiet_days}"
+    + if stand_in is some(name) { ", 'stand_in': '{name.plain()}'" } else { "" }
   away = match @absence {
     :always => ", 'away': \{{notice}}"
     :on_a_trip =>
@@ -140,7 +155,10 @@ fn Settings.json(self, person: Person, rules: Str) -> Text {
 }
 
 fn Setup.json(self) -> Text {
-  owners = Person.all.map(person => @owners[Int(person)].json(person, @rules_json(person)))
+  owners = Person.all.map(person => {
+    @owners[Int(person)].json(person, @rules_json(person), @stand_in_of(person)?.0)
+  })
+
   aliases = Alias.all.reversed().map(alias => {
     tag = if @aliases[Int(alias)].has_tag { "+via" } else { "" }
     "'{Local.alias(alias).address().plain()}': '{@target(alias).address().local}{tag}@x.test'"
@@ -235,6 +253,7 @@ data Model {
   made: Set<(Person, Folder)> = Set(),
   copies: List<(Person, Text, Folder)> = [],
   notices: List<Notice> = [],
+  left_out: List<(Person, Person)> = [],  // owners and their stand-ins, for the latest message
 }
 
 const any_date = "Day, 00 Mon 0000 00:00:00 +0000"
@@ -285,11 +304,17 @@ fn Model.store(edit self, owner: Person, message: Str, chosen: Folder) -> Int {
   250
 }
 
+fn Model.is_away(self, owner: Person) -> Bool {
+  match @setup.owners[Int(owner)].absence {
+    :always => true
+    :on_a_trip => 23 <= @hour < 191
+    :at_home => false
+  }
+}
+
 fn Model.answer(edit self, owner: Person, from: Sender, letter: Letter) {
   settings = @setup.owners[Int(owner)]
-  if settings.absence is :at_home or (settings.absence is :on_a_trip and not 23 <= @hour < 191) {
-    return
-  }
+  if not @is_away(owner) { return }
 
   if from.writer is :robot | :nobody
       or letter.kind is :bulk | :spam | :from_a_list
@@ -317,18 +342,34 @@ fn Model.answer(edit self, owner: Person, from: Sender, letter: Letter) {
   @notices.push(Notice { owner, sender, hour: @hour, summary })
 }
 
+fn head_for(owner: Person, sender: Sender, recipient: Recipient) -> Text {
+  "Return-Path: <{sender.text()}>\nDelivered-To: {owner.name}@x.test\n"
+    + "X-Original-To: {recipient.text()}\n"
+    + "Received: from gateway.test by mx.test with LMTP;\n\t{any_date}\n"
+}
+
 // Returns the code and the address of each final reply.
 fn Model.deliver(edit self, line: Line, letter: Letter, message: Str) -> List<Text> {
   sender = line.sender else panic("a recipient was accepted")
   var outcomes = Map<Person, Int>()
   for (recipient, owner) in line.accepted {
     if outcomes.has(owner) { continue }
-    head = "Return-Path: <{sender.text()}>\nDelivered-To: {owner.name}@x.test\n"
-      + "X-Original-To: {recipient.text()}\n"
-      + "Received: from gateway.test by mx.test with LMTP;\n\t{any_date}\n"
     (folder, may_answer) = @choose(owner, line, letter)
-    outcomes[owner] = @store(owner, head + message, folder)
+    outcomes[owner] = @store(owner, head_for(owner, sender, recipient) + message, folder)
     if outcomes[owner] == 250 and may_answer { @answer(owner, sender, letter) }
+  }
+
+  @left_out = []
+  var tried = copy outcomes  // Nobody gets a second copy.
+  for (recipient, owner) in line.accepted {
+    if outcomes[owner] != 250 or not @is_away(owner) or letter.kind is :spam { continue }
+    (_, stand_in) = @setup.stand_in_of(owner) else continue
+    if not tried.has(stand_in) {
+      (folder, _) = @choose(stand_in, Line {}, letter)  // None of the addresses are theirs.
+      tried[stand_in] = @store(stand_in, head_for(stand_in, sender, recipient) + message, folder)
+    }
+
+    if tried[stand_in] != 250 { @left_out.push_unique((owner, stand_in)) }
   }
 
   line.accepted.map(it => "{outcomes[it.1]} <{it.0.text()}>")
@@ -364,8 +405,10 @@ fn Model.say(edit self, connection: Str, command: Command) {
     :data(letter) => {
       expect codes(send(connection, "DATA\r\n")) == "354"
       message = @write(letter, line)
+      since = checkpoint()
       replies = send(connection, "{message.replace("\n", "\r\n")}.\r\n")
       expect replies.lines().map(code_and_address) == @deliver(line, letter, message)
+      expect since.log_lines().filter_map(it => owners_in_complaint(it)) == @left_out
       expect codes(send(connection, "NOOP\r\n")) == "250"  // This waits for the notices.
       line = Line { is_greeted: true }
     }
@@ -377,6 +420,14 @@ fn Model.say(edit self, connection: Str, command: Command) {
 fn code_and_address(reply: Str) -> Text {
   words = reply.words().list()
   "{words[0]} {words[2]}"
+}
+
+// The owner and the stand-in, if this line of the log is about a copy that was left out.
+fn owners_in_complaint(line: Str) -> (Person, Person)? {
+  (before, after) = line.cut_text("stand-in")
+  rest = try after
+  owner = try Person.all.first_where(it => before.contains("{it.name}@x.test"))
+  (owner, try Person.all.first_where(it => rest.contains("{it.name}@x.test")))
 }
 
 fn undated(message: Str) -> Text {
