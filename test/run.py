@@ -49,8 +49,18 @@ def write_config_with_rules():
         json.dump({"owners": owners, "rules": [{"spam": True, "folder": "Junk"}]}, file)
 
 
-def start():
-    server = subprocess.Popen(COMMAND, stdout=subprocess.PIPE)
+def write_config_with_stand_ins():
+    owners = []
+    for address in CROWD + ["max@x.test"]:
+        owners += [{"address": address, "away": {"text": "Away", "stand_in": f"for-{address}"}},
+                   {"address": f"for-{address}", "quota_bytes": QUOTA}]
+    del owners[-1]["quota_bytes"]
+    with open("config.json", "w") as file:
+        json.dump({"owners": owners}, file)
+
+
+def start(log=None):
+    server = subprocess.Popen(COMMAND, stdout=subprocess.PIPE, stderr=log)
     assert server.stdout.readline().startswith(b"listening on"), "the server didn't start"
     return server
 
@@ -145,6 +155,24 @@ def a_tag_picks_a_folder_and_a_link_is_not_one():
     assert sorted(os.walk("mail/bob@x.test")) == bobs
 
 
+def the_most_recipients_each_have_their_mail_copied_or_the_log_says_why_not():
+    for size in [QUOTA * 2 // 3, QUOTA // 2]:  # The second doesn't fit beside the first.
+        assert post("zed@y.test", CROWD, b"x" * size + b"\r\n") == [250] * MAX_RECIPIENTS
+    with open("log") as file:
+        log = file.read()
+    for address in CROWD:
+        [stored] = messages(f"mail/for-{address}")
+        assert f"Delivered-To: for-{address}\nX-Original-To: {address}\n".encode() in stored
+        assert f'"{address}" to the stand-in "for-{address}": the mailbox is full' in log
+
+
+def the_largest_message_is_copied_whole():
+    line = b"x" * (MAX_MESSAGE_BYTES - 1)
+    assert post("zed@y.test", ["max@x.test"], line + b"\r\n") == [250]
+    [stored] = messages("mail/for-max@x.test")
+    assert stored.endswith(b"\n" + line + b"\n")
+
+
 def run(*checks):
     for check in checks:
         began = time.monotonic()
@@ -181,6 +209,16 @@ def main():
             a_hundred_rules_each_for_the_most_recipients_take_seconds,
             the_largest_message_is_filed_whatever_its_header,
             a_tag_picks_a_folder_and_a_link_is_not_one,
+        )
+
+        server.kill()
+        server.wait()
+        write_config_with_stand_ins()
+        with open("log", "w") as log:
+            server = start(log)
+        run(
+            the_most_recipients_each_have_their_mail_copied_or_the_log_says_why_not,
+            the_largest_message_is_copied_whole,
         )
     finally:
         server.kill()
