@@ -79,6 +79,15 @@ pub fn deliver_to_each(
 ) -> List<Receipt> {
   claim result.size == recipients.size
   claim every i, it in recipients { result[i].owner == it.owner }
+  claim every it in result { became_of_copy(it.owner, it.outcome) }
+  claim succeeds and deliver_copy.calls.size == recipients.size
+  claim before deliver_copy(given_site, _, recipient, body) {
+    identical(given_site, site) and recipients.has(recipient) and body == message
+  }
+
+  claim before decide_and_deliver(_, given_envelope, _, given_header, _) {
+    given_envelope == envelope and identical(given_header, header)
+  }
 
   // The stand-ins' copies have only the time that the recipients' own have left them.
   last_start = min(latest_start, tasks.deadline_left() / 3 * 2)
@@ -107,7 +116,7 @@ fn header_for(site: Site, recipients: [Recipient], message: [u8]) -> Header {
   if has_rules { Header.read(message) } else { Header {} }
 }
 
-spec fn became_of_copy(owner: OwnerName, outcome: Outcome) -> Bool {
+pub spec fn became_of_copy(owner: OwnerName, outcome: Outcome) -> Bool {
   any deliver_copy(_, _, recipient, _) returned ended {
     recipient.owner == owner and ended == outcome
   }

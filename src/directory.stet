@@ -17,6 +17,7 @@ pub type Directory {
 }
   claim every name, owner in @owners { owner.name == name }
   claim every _, name in @routes { @owners.has(name) }
+  claim every name, stand_in in @stand_ins { stand_in != name and @owners.has(stand_in) }
 
 // A mistake in the config, with the address that it's about.
 pub data Mistake { address: Text, problem: Problem }
@@ -69,6 +70,11 @@ pub fn Directory.new(settings: Config) -> Directory fails Mistake {
     }
   }
 
+  // An owner's stand-in is the one that their own entry names.
+  claim if succeeds {
+    every name, owner in result.owners { result.is_named_by(owner, result.stand_ins.get(name)) }
+  }
+
   owners = read_owners(settings.owners)
   aliases = read_aliases(settings.aliases, owners)
   prove every key: Text {
@@ -86,6 +92,16 @@ pub fn Directory.new(settings: Config) -> Directory fails Mistake {
 
 spec fn has_settings(owners: Owners, key: Text, entry: OwnerConfig) -> Bool {
   owners.get(OwnerName(key)) is some(it) and it.quota == entry.quota_bytes and it.away == entry.away
+}
+
+spec fn Directory.is_named_by(self, owner: Owner, stand_in: OwnerName?) -> Bool {
+  if owner.away is some(away) and away.stand_in is some(written) and written.text() != "null" {
+    address_in(written) is some(address)
+      and stand_in is not none
+      and stand_in == @leads_to(Keys { key: address.key(), untagged: address.untagged_key() })
+  } else {
+    stand_in is none
+  }
 }
 
 fn keys_of(text: Str) -> Keys? {
@@ -169,6 +185,14 @@ fn find_routes(aliases: Aliases, owners: Owners) -> Map<Text, OwnerName> fails M
 }
 
 fn Directory.find_stand_ins(self) -> Map<OwnerName, OwnerName> fails Mistake {
+  claim if succeeds {
+    every name, owner in @owners { @is_named_by(owner, result.get(name)) }
+  }
+
+  claim if succeeds {
+    every name, stand_in in result { stand_in != name and @owners.has(stand_in) }
+  }
+
   var found = Map<OwnerName, OwnerName>()
   for name, owner in @owners {
     if owner.away is some(away) and away.stand_in is some(written) and written.text() != "null" {
@@ -262,6 +286,9 @@ pub spec fn Directory.away(self, name: OwnerName) -> Away? { (try @owners.get(na
 
 // Who stands in for this owner at this time, if anyone does.
 pub fn Directory.stand_in(self, name: OwnerName, now: Moment) -> OwnerName? {
+  claim result
+    == if @away(name) is some(away) and away.covers(now) { @stand_ins.get(name) } else { none }
+
   stand_in = try @stand_ins.get(name)
   if @owner(name).away is some(away) and away.covers(now) { stand_in } else { none }
 }

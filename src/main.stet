@@ -21,6 +21,7 @@ import ./talk
 import ./maildir
 import ./delivery
 import ./notices
+import ./stand_ins
 
 // Nothing gets round the claims about copies and notices.
 claim never uses maildir.publish except [delivery.store_if_it_fits, notices.send_if_due]
@@ -28,6 +29,9 @@ claim never uses delivery.store_in_folder except [delivery.store_if_it_fits]
 claim never uses maildir.stage_in except [delivery.store_in_folder]
 claim never uses delivery.store_if_it_fits except [delivery.deliver_copy]
 claim never uses delivery.deliver except [talk.receive]
+claim never uses delivery.deliver_copy except [delivery.deliver_to_each]
+claim never uses delivery.deliver_to_each except [delivery.deliver, stand_ins.hand_over]
+claim never uses stand_ins.hand_over except [talk.receive]
 claim never uses notices.send_if_due except [notices.answer_for]
 claim never uses notices.answer_for except [notices.answer]
 claim never uses notices.answer except [talk.receive]

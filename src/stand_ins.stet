@@ -18,6 +18,48 @@ pub fn hand_over(
   receipts: [Receipt],
   arrived: Moment,
 ) {
+  claim never fails
+
+  // What's copied is this message, unless it's spam, and the rules see its own header and envelope.
+  claim before delivery.deliver_to_each(given_site, given_envelope, _, given_header, body) {
+    identical(given_site, site)
+      and given_envelope == envelope
+      and body == message
+      and identical(given_header, Header.read(message))
+      and not given_header.is_spam
+  }
+
+  // A copy is only for the stand-in of an owner who got it while away, under that owner's address.
+  claim before delivery.deliver_to_each(_, _, copies, _, _) {
+    every to in copies {
+      any it in receipts {
+        stand_in_for(site.directory, it, arrived) == to.owner
+          and envelope.recipients.has(Recipient { address: to.address, owner: it.owner })
+      }
+    }
+  }
+
+  // Nobody is tried twice, whether as a stand-in or as a recipient.
+  claim delivery.deliver_to_each.calls.size <= 1
+  claim before delivery.deliver_to_each(_, _, copies, _, _) {
+    every i, to in copies {
+      (every it in receipts { it.owner != to.owner })
+        and every j in 0..i { copies[j].owner != to.owner }
+    }
+  }
+
+  // Each of those stand-ins has the message, unless it's spam or the log names them both.
+  claim every it in receipts {
+    if stand_in_for(site.directory, it, arrived) is some(stand_in) {
+      Header.read(message).is_spam
+        or (any own in receipts { own.owner == stand_in and own.outcome is :stored })
+        or delivery.became_of_copy(stand_in, :stored)
+        or log_left_out(it.owner, stand_in) called
+    }
+  }
+
+  claim never uses files except [delivery.deliver_to_each]
+
   due = handovers(site.directory, envelope.recipients, receipts, arrived)
   if due.is_empty() { return }
 
@@ -31,12 +73,32 @@ pub fn hand_over(
   log_missing(due, receipts + copied)
 }
 
+spec fn stand_in_for(directory: Directory, receipt: Receipt, arrived: Moment) -> OwnerName? {
+  if receipt.outcome is :stored { directory.stand_in(receipt.owner, arrived) } else { none }
+}
+
 fn handovers(
   directory: Directory,
   recipients: [Recipient],
   receipts: [Receipt],
   arrived: Moment,
 ) -> List<Handover> {
+  claim every handover in result {
+    recipients.has(Recipient { address: handover.to.address, owner: handover.away_owner })
+      and any it in receipts {
+        it.owner == handover.away_owner
+          and stand_in_for(directory, it, arrived) == handover.to.owner
+      }
+  }
+
+  claim every it in receipts {
+    if stand_in_for(directory, it, arrived) is some(stand_in) {
+      any handover in result {
+        handover.away_owner == it.owner and handover.to.owner == stand_in
+      }
+    }
+  }
+
   var due = List<Handover>()
   for receipt in receipts {
     if receipt.outcome is :stored and directory.stand_in(receipt.owner, arrived) is some(stand_in) {
@@ -50,6 +112,11 @@ fn handovers(
 }
 
 fn log_missing(due: [Handover], receipts: [Receipt]) {
+  claim every handover in due {
+    (any it in receipts { it.owner == handover.to.owner and it.outcome is :stored })
+      or log_left_out(handover.away_owner, handover.to.owner) called
+  }
+
   for handover in due {
     receipt = receipts.first_where(it => it.owner == handover.to.owner)
       else panic("every stand-in has a receipt")
@@ -60,6 +127,8 @@ fn log_missing(due: [Handover], receipts: [Receipt]) {
 }
 
 fn log_left_out(owner: OwnerName, stand_in: OwnerName, outcome: Outcome) {
+  claim Log.line called
+
   Log.line("can't copy the mail of {owner} to the stand-in {stand_in}: {reason(outcome)}")
 }
 

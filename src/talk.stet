@@ -59,6 +59,20 @@ fn receive(edit connection: listener.Connection, site: Site, envelope: Envelope)
     identical(given_site, site) and given_envelope == envelope and was_read(body)
   }
 
+  // Before any of them is confirmed, the owners who were away have handed it to their stand-ins.
+  claim before outcomes.final_replies(_, _) {
+    read_message returned none or stand_ins.hand_over returned _
+  }
+
+  claim stand_ins.hand_over.calls.size <= 1
+  claim before stand_ins.hand_over(given_site, given_envelope, body, given, arrived) {
+    identical(given_site, site)
+      and given_envelope == envelope
+      and was_read(body)
+      and were_issued(given)
+      and any Clock.now returned time { time == arrived }
+  }
+
   // The replies are made from that delivery's receipts, unless the message was too large.
   claim before outcomes.final_replies(recipients, given) {
     recipients == envelope.recipients
