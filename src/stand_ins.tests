@@ -242,14 +242,17 @@ test "a stand-in's mailbox that hangs delays the reply, and changes nothing else
   })
 }
 
-// The message is for 20 owners who are away, and then for some whose mailboxes hang. So do those of
-// all the stand-ins but the last. A scene stalls only one path, so they all have a link to it.
+// The message is for some owners who are away, and then for some whose mailboxes hang. So do those
+// of all the stand-ins but the last. A scene stalls only one path, so they all have a link to it.
 test "however many mailboxes hang, a stand-in whose own is sound gets their copy in time" {
-  away = List.filled_by(20, i => "away{i}@x.test")
-  stuck = List.filled_by(each(0, 9, 100), i => "stuck{i}@x.test")
-  hung = stuck + away[..19].map(it => "for-{it}")
+  set_time_limit(120s)
+  (away_count, stuck_count) = each((20, 0), (20, 9), (20, 100), (500, 500), (1_000, 0))
+  last = away_count - 1
+  away = List.filled_by(away_count, i => "away{i}@x.test")
+  stuck = List.filled_by(stuck_count, i => "stuck{i}@x.test")
+  hung = stuck + away[..last].map(it => "for-{it}")
   entries = away.map(it => "\{'address': '{it}', 'away': \{'text': '', 'stand_in': 'for-{it}'}}")
-    + (hung + ["for-away19@x.test"]).map(it => "\{'address': '{it}', 'quota_bytes': 1000}")
+    + (hung + ["for-away{last}@x.test"]).map(it => "\{'address': '{it}', 'quota_bytes': 1000}")
   with_config("\{'owners': [{entries.join(",")}]}".replace("'", `"`), () => {
     write_file("stuck", "")
     main_host().run_function(() => {
@@ -264,8 +267,8 @@ test "however many mailboxes hang, a stand-in whose own is sound gets their copy
     recipients = away + stuck
     expect mail(letter(), recipients.map(it => it[..]))
       == (away.map(_ => "250") + stuck.map(_ => "451")).join(" ")
-    expect checkpoint().at - since.at < 600_000 and inbox("for-away19").size == 1
-    for i in 0..19 {
+    expect checkpoint().at - since.at < 600_000 and inbox("for-away{last}").size == 1
+    for i in 0..last {
       expect since.was_logged(left_out("away{i}", "for-away{i}", ""))
     }
   })
