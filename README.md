@@ -1,5 +1,5 @@
 # Final Mail Delivery Agent
-An LMTP server (RFC 2033) that sits behind a mail gateway. It takes one message for many recipients, resolves aliases and tagged addresses, stores a copy in each owner's Maildir if it fits, in the folder that rules choose, and answers separately for each recipient. For owners who are away, it writes notices to an outbox.
+An LMTP server (RFC 2033) that sits behind a mail gateway. It takes one message for many recipients, resolves aliases and tagged addresses, stores a copy in each owner's Maildir if it fits, in the folder that rules choose, and answers separately for each recipient. For owners who are away, it writes notices to an outbox, and can copy their mail to a stand-in.
 
 ## Running it
 Save this as config.json:
@@ -57,11 +57,34 @@ It's read at startup, so restart the server after a change.
 | `owners[].away.text`, `subject` | What the notice says. The subject is "Auto: I'm away" by default. |
 | `owners[].away.from`, `until` | Optional times, such as `2027-07-01T00:00:00+02:00`. |
 | `owners[].away.quiet_days` | From 1 to 365, and 7 by default. |
+| `owners[].away.stand_in` | An optional address of another owner, who gets a copy of their mail meanwhile. See below. |
 | `owners[].rules`, `rules` | The owner's own rules for filing mail, and everyone's. See below. |
 | `owners[].file_by_tag` | If true, a tag may pick a folder. It's false by default. |
 | `aliases` | Each leads to one owner or to another alias. A tag is everything from the first `+`. It doesn't change the owner, unless the address is listed with that whole tag. |
 
 A notice is due if the message was stored, isn't automatic or spam, wasn't filed by a rule that forbids one, names one of the owner's addresses in To, Cc or Bcc (or their Resent- forms), and its sender has had no notice from that owner within the quiet period. NOTES.md has the finer rules and limits.
+
+## Copying mail to a stand-in
+```json
+{
+  "owners": [
+    {"address": "ann@example.org",
+     "away": {"text": "Bob is reading my mail.", "until": "2027-07-15T00:00:00Z",
+              "stand_in": "bob@example.org"}},
+    {"address": "bob@example.org"}
+  ]
+}
+```
+
+While Ann is away, each message that's stored for her is also stored for Bob, unless it's spam. **The stand-in sees private mail too,** including blind copies and password resets. No rule can keep a message from them, and the notice doesn't tell senders unless its text says so.
+
+- Bob's copy has his address in Delivered-To and Ann's X-Original-To. It counts toward his quota, and is filed by his rules and then everyone's. Ann's addresses aren't his, for `to` or for tags.
+- It gets no notice from Bob, and goes no further if he's away too. So two owners may stand in for each other.
+- Bob gets one copy, even if he stands in for several of the recipients. If he's a recipient himself, he gets just his own.
+- If it doesn't fit or can't be written, it's left out and no reply changes. The log then has a line such as `can't copy the mail of "ann@example.org" to the stand-in "bob@example.org": the mailbox is full`.
+- The final replies wait for the stand-ins' copies. A message for 1,000 owners with a stand-in each takes about 2 s.
+
+A `stand_in` that isn't an address, leads to no owner or leads back to its own owner stops the server at startup, with exit code 2.
 
 ## Filing mail into folders
 ```json
@@ -113,7 +136,7 @@ The numbers are those of the rules in NOTES.md. The proofs are about calls that 
 - Parsing commands, the loop that answers them, decoding the message and wording a reply are only tested.
 - Measuring a mailbox, and writing and moving a message, always go through the function that gives up on a hung disk. But no proof is about time. That hung mailboxes don't cost the others their copies is only tested.
 
-**Copies (2, 4, 5).** Each owner gets one attempt, in their own mailbox and against the quota that the config gives them. It publishes at most one file, and gives a 250 only after a durable move from tmp/ to new/, in that mailbox or one of its folders. A copy is written only if it fits beside the mailbox's measured size, and is refused for space only if it doesn't.
+**Copies (2, 4, 5).** Each owner who is a recipient gets one attempt, in their own mailbox and against the quota that the config gives them. It publishes at most one file, and gives a 250 only after a durable move from tmp/ to new/, in that mailbox or one of its folders. A copy is written only if it fits beside the mailbox's measured size, and is refused for space only if it doesn't.
 - Spelling out a path, writing a file's bytes, measuring a mailbox and taking turns at it are only tested.
 - A 451 doesn't prove that there's no copy, since one may run out of time just as it's stored.
 
@@ -132,15 +155,20 @@ The numbers are those of the rules in NOTES.md. The proofs are about calls that 
 **Notices that are due.** Once the final replies have been sent, a notice is tried for exactly those owners who got a personal message, are away, are named in its header, didn't send it and have no deciding rule that forbids one. A first-time sender is due one, unless the owner already has 100,000 on record. One that's due is put in the outbox, unless the sender's address isn't safe to write to, or the disk or the store fails.
 - Reading whom a header names, and the notice's text, are only tested.
 
+**Stand-ins (4, 11, 12).** Before the final replies are made, the stand-in of each owner who was away and got the message has it too, unless it's spam or that was reported to the log. Besides the recipients, a copy is tried only for such a stand-in, who is the one that the owner's entry in the config leads to, and never for spam. Nobody is tried twice for one message. A stand-in's copy is filed by their rules and passes their quota like any other, and the replies and notices come only from the recipients' own copies.
+- Finding the spam marks, reading the `stand_in` as an address, the words in the log and the copy's trace headers are only tested. So are reading the clock as the message arrives, and that hung stand-ins don't cost the others their copies or make the replies late.
+- The log is standard error. If nothing reads it and 1 MB is waiting, lines are dropped, and one says how many.
+
 ## What's tested
-- src/model.tests draws whole configs and conversations, with rules, tags, two gateways, stray commands, a broken mailbox or folder, restarts and changes of the clock. It compares every reply, folder and notice with a plain model.
+- src/model.tests draws whole configs and conversations, with rules, tags, stand-ins, two gateways, stray commands, a broken mailbox or folder, restarts and changes of the clock. It compares every reply, folder and notice, and each logged copy that a stand-in missed, with a plain model.
 - Senders and robots are tried in every mix of case, quotes, final dot, tag and up to two signatures, and senders through an alias too. Each robot's name, mark and addressee field has a test.
 - Simulations crash the server, cut the power, fill or hang the disk and race clients, and check that confirmed mail is kept whole, that quotas hold and that no notice is repeated.
 - A mailbox or the outbox is hung after each sync of a delivery, and up to 996 of a message's mailboxes at once. A mailbox is measured with links and strays in it, and while a reader moves a message.
 - A folder and each of its parts is replaced by a file, three kinds of link and a read-only folder. Filing is also hung, raced, and put through crashes and power cuts.
-- test/run.py drives the built server at its largest sizes, and with 100,000 rules.
+- Stand-ins' copies are raced, and put through crashes, power cuts and a shutdown, with up to 999 of their mailboxes hung.
+- test/run.py drives the built server at its largest sizes, with 100,000 rules and with 1,000 stand-ins.
 
 A hang in the system call that renames a message, or in a write under `--data`, stops the whole server until it ends (see NOTES.md). A scene can't hang the removal of a draft, so that was only tried by hand.
 
 ## The code
-In src/, **talk** handles a connection, with **protocol**, **session** and **incoming** for commands, their order and the message's text. **directory** resolves addresses. **filing** chooses a folder, with **rule**, **header** and **folder**. **delivery** stores the copies, with **outcomes**, **quota** and **maildir**. **notices** writes away notices, with **automatic**, **away** and **history**. **signs** is only for claims.
+In src/, **talk** handles a connection, with **protocol**, **session** and **incoming** for commands, their order and the message's text. **directory** resolves addresses. **filing** chooses a folder, with **rule**, **header** and **folder**. **delivery** stores the copies, with **outcomes**, **quota** and **maildir**. **stand_ins** decides who else gets one. **notices** writes away notices, with **automatic**, **away** and **history**. **signs** is only for claims.
