@@ -130,34 +130,39 @@ The limits of rules:
 - There may be any number. An ordinary message for 1,000 owners with 100 rules each takes 1 or 2 s, nearly all of it on the disk. If those are all `subject` rules, a header with 10,000 Subjects takes about 30 s.
 
 ## What's proved
-The numbers are those of the rules in NOTES.md. The proofs are about calls that don't panic, and take Stet's libraries at their word.
+The numbers are those of the rules in NOTES.md. Each part says what's proved, and then what's only tested. These gaps apply to all of them:
+- The proofs are about calls that don't panic, and take Stet's libraries at their word.
+- **Reading and writing text is only tested.** That's commands, addresses, the message and its header, and the wording of replies, added headers, notices and the log.
+- **What a path leads to on the disk is only tested.** Where a proof says "the owner's mailbox", it means that path. If it's a link to another owner's mailbox, the mail goes there (see REVIEWS.md).
+- **Nothing about how long things take is proved.** That a hung mailbox doesn't cost the others their copies is only tested. A hang while renaming a message, or in a write under `--data`, stops the whole server until it ends.
 
-**Replies (1, 3).** A message's recipients are exactly those that RCPT accepted, in order, and RCPT accepts any address that leads to an owner, up to 1,000. Unless the connection fails, the final replies that are sent match them in number and order. Each tells what became of that owner's own copy, or that the message was too large. An error in one copy becomes that copy's outcome, and isn't passed on to the others.
-- Parsing commands, the loop that answers them, decoding the message and wording a reply are only tested.
-- Measuring a mailbox, and writing and moving a message, always go through the function that gives up on a hung disk. But no proof is about time. That hung mailboxes don't cost the others their copies is only tested.
+**Replies (1, 3).** During a message, RCPT accepts any address that leads to an owner, up to 1,000. Unless the connection fails, each accepted recipient gets one final reply, in order. It tells what became of that owner's own copy, or that the message was too large. An error in one copy isn't passed on to the others.
+- The loop that reads commands and answers them is only tested.
 
-**Copies (2, 4, 5).** Each owner who is a recipient gets one attempt, in their own mailbox and against the quota that the config gives them. It publishes at most one file, and gives a 250 only after a durable move from tmp/ to new/, in that mailbox or one of its folders. A copy is written only if it fits beside the mailbox's measured size, and is refused for space only if it doesn't.
-- Spelling out a path, writing a file's bytes, measuring a mailbox and taking turns at it are only tested.
+**Copies (2, 4, 5).** Each owner who is a recipient is tried once, and gets at most one copy. They get a 250 only after it has been moved into new/, in their mailbox or one of its folders, and the move has been synced. It's written only if it fits in their quota beside the mailbox's measured size, and is refused for space only if it doesn't.
+- Writing the file's bytes, and making a new mailbox or folder survive a power failure, are only tested.
+- So are measuring a mailbox and taking turns at it. A reader who moves many messages meanwhile can spoil the measurement.
 - A 451 doesn't prove that there's no copy, since one may run out of time just as it's stored.
 
-**Filing (8, 9, 10).** An owner's rules come only from their own entry in the config, in order. The first that matches, of those and then everyone's, gives the copy's folder and says whether a notice is allowed. A filed copy has the same bytes and passes the same quota. The inbox is tried in a rule's folder's place only if that folder couldn't be made or written in, or its new/ refused the move, and never after a move has succeeded. The only folder that a delivery may make, besides the mailbox and a Maildir's three parts, is the deciding rule's.
-- Reading the header, putting a condition in the form that's compared, refusing a bad rule and which folder a tag picks are only tested. So are telling a hang from a broken folder, refusing links, and that a folder's path stays inside the mailbox.
+**Filing (8, 9, 10).** The first rule that matches, of the owner's own and then everyone's, gives the folder and says whether a notice is allowed. Nobody else's rules count. Filing changes neither the copy nor its quota. The inbox is used instead only if the rule's folder couldn't be made or written in, and never as well. The only folder that a delivery may make in a mailbox is the deciding rule's, with its new/, cur/ and tmp/.
+- Reading a condition's value from the config, refusing a bad rule and which folder a tag picks are only tested. So are telling a hang from a broken folder, refusing a folder that's a link, and that a folder's path stays inside the mailbox.
 
 **Aliases (4).** In any config that's accepted, an owner's address leads to that owner, and an alias to the same owner as the address that it stands for. An address that isn't listed leads where it would without its tag, or else nowhere.
-- Parsing an address, giving its spellings one key and accepting every sound config are only tested.
+- That all the spellings of an address count as one, and that every sound config is accepted, are only tested.
 
-**Automatic mail (6).** A notice never answers a bounce, a header with a mark (including any of the three for spam), or mail whose envelope or From has a robot's name or an address with no domain. The claims have their own lists of those, in src/signs.stet. Other mail counts as personal, if its header and its From can be read.
-- Finding the header, splitting it into fields and addresses, and taking off a signature are only tested. Nothing shows that the lists cover every robot.
+**Automatic mail (6).** A notice never answers a bounce, mail whose header marks it as automatic or spam, or mail whose sender or From has a robot's name or no domain. src/signs.stet lists the marks and the names. Other mail counts as personal, if its header and its From can be read.
+- Seeing a name behind a signature such as SRS is only tested. The lists miss some robots, such as root@.
 
-**Quiet periods (7).** A notice is published only after the store has saved the start of a quiet period for that owner and that sender's key, at the store's own time. The record allows another exactly when the owner's `quiet_days` have passed, and forgets nothing within a year. The store also checks each date and removal at run time.
-- Giving all of a sender's addresses one key is only tested.
+**Quiet periods (7).** A notice reaches the outbox only after the start of a quiet period has been saved, for that owner and that sender. Another is allowed exactly when the owner's `quiet_days` have passed, and nothing is forgotten within a year.
+- That all of a sender's addresses count as one sender is only tested.
 
-**Notices that are due.** Once the final replies have been sent, a notice is tried for exactly those owners who got a personal message, are away, are named in its header, didn't send it and have no deciding rule that forbids one. A first-time sender is due one, unless the owner already has 100,000 on record. One that's due is put in the outbox, unless the sender's address isn't safe to write to, or the disk or the store fails.
-- Reading whom a header names, and the notice's text, are only tested.
+**Notices that are due.** Unless the final replies can't be sent, a notice is tried for exactly those owners who got a personal message, are away, are named in its header, didn't send it and have no deciding rule that forbids one. A first-time sender is due one, unless the owner already has 100,000 on record. One that's due is put in the outbox, unless the sender's address isn't safe to write to, or the disk or the record fails.
+- That the notice is addressed to the sender is only tested.
 
-**Stand-ins (4, 11, 12).** Before the final replies are made, the stand-in of each owner who was away and got the message has it too, unless it's spam or that was reported to the log. Besides the recipients, a copy is tried only for such a stand-in, who is the one that the owner's entry in the config leads to, and never for spam. Nobody is tried twice for one message. A stand-in's copy is filed by their rules and passes their quota like any other, and the replies and notices come only from the recipients' own copies.
-- Finding the spam marks, reading the `stand_in` as an address, the words in the log and the copy's trace headers are only tested. So are reading the clock as the message arrives, and that hung stand-ins don't cost the others their copies or make the replies late.
-- The log is standard error. If nothing reads it and 1 MB is waiting, lines are dropped, and one says how many.
+**Stand-ins (4, 11, 12).** By the time an away owner's mail is confirmed, their stand-in has it too, unless it was seen to be spam or the missed copy was reported to the log. Nobody else gets a copy but the recipients, nothing is copied for an owner who isn't away, and mail that was seen to be spam is never copied. Nobody gets two copies from one transaction. A stand-in's copy is filed by their rules and has to fit in their quota. Replies and notices come only from the recipients' own copies.
+- **That a stand-in who has room really gets the copy is only tested.** The proof would be met by logging it as missed. That the clock is read just as the message arrives is only tested too.
+- A spam mark isn't seen after an unreadable header line or past 256 KiB, so such spam is copied.
+- A report may not reach the log, which is standard error. If that's a pipe that isn't being read, up to 1 MB of lines wait, and are lost if the server is killed. Later ones are dropped, and a line says how many when logging resumes.
 
 ## What's tested
 - src/model.tests draws whole configs and conversations, with rules, tags, stand-ins, two gateways, stray commands, a broken mailbox or folder, restarts and changes of the clock. It compares every reply, folder and notice, and each logged copy that a stand-in missed, with a plain model.
@@ -168,7 +173,7 @@ The numbers are those of the rules in NOTES.md. The proofs are about calls that 
 - Stand-ins' copies are raced, and put through crashes, power cuts and a shutdown, with up to 999 of their mailboxes hung.
 - test/run.py drives the built server at its largest sizes, with 100,000 rules and with 1,000 stand-ins.
 
-A hang in the system call that renames a message, or in a write under `--data`, stops the whole server until it ends (see NOTES.md). A scene can't hang the removal of a draft, so that was only tried by hand.
+A scene can't hang the removal of a draft, so that was only tried by hand.
 
 ## The code
 In src/, **talk** handles a connection, with **protocol**, **session** and **incoming** for commands, their order and the message's text. **directory** resolves addresses. **filing** chooses a folder, with **rule**, **header** and **folder**. **delivery** stores the copies, with **outcomes**, **quota** and **maildir**. **stand_ins** decides who else gets one. **notices** writes away notices, with **automatic**, **away** and **history**. **signs** is only for claims.
