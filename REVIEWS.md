@@ -53,3 +53,32 @@ README.md or NOTES.md names each of these gaps. Each was tried, and could hurt a
 - Strays, pipes and names that aren't UTF-8 in a mailbox. `--mail`, `--outbox` and `--data` linked, replaced and removed while in use, and a record of notices that was cut short.
 
 A disk that hangs and a power cut weren't tried.
+
+## 2027-01-06, of 84642e1
+This review looked where the one above didn't, on the built server. The code hasn't changed since, so those two bugs stand. One more was found, a worse result of a link inside a mailbox. It needs an unlikely setup, and a sender can't cause it.
+
+### 1. If a mailbox's tmp/ is a link to its new/, confirmed mail is deleted after 36 hours
+**Input.** The config `{"owners": [{"address": "bob@x.test"}]}`, and then `mkdir -p mail/bob@x.test/new; ln -s new mail/bob@x.test/tmp`. Send Bob a message, and stop the server. In place of waiting, take 37 hours off the time that begins the file's name. Start the server again.
+
+**The right answer** is a 451, since NOTES.md says that for a mailbox "whose own new/, cur/ or tmp/ is" a link. And mail that did get a 250 has to stay in the mailbox (rule 2).
+
+**What it did.** The message got 250 and was in new/. A second after the restart it was gone, with nothing in the log. An old message that was in new/ before the link was made went too, so refusing new mail isn't enough. Without the link, the message stayed. A tmp/ that led to another owner's new/ was refused and logged, and nothing there was deleted.
+
+### For the owner to decide
+README.md or NOTES.md gives the rule behind each of these. Each was tried, and could hurt a user.
+- **One owner's tagged mail can go to another.** With the owners ann@ and ann+kid@, mail to ann+kid+shop@ got 250 and was in Ann's inbox.
+- **A sender can plant mail among an owner's sent mail.** A tag never picks Sent, but with `file_by_tag`, mail to `"ann+sent items"@x.test` was put in her folder Sent Items. It was the same for Sent Messages. Some mail readers use those names.
+- **A stranger can use up someone else's notice.** Mail from SRS0=a=b=y.test=kim@evil.test got Ann's notice, addressed to evil.test. Then kim@y.test's first message got none.
+- **A flood of senders silently ends an owner's notices to new ones.** 100,000 made-up senders took about 90 s. The next new sender got no notice, even after a restart, and nothing was logged. By NOTES.md that lasts a year. Another owner still answered.
+- **A `subject` rule can miss ordinary mail.** "änderung" missed the Subject "Änderung". "big bill" missed a Subject that was folded between those words with a tab.
+- **One hung rename stops everyone's mail** (rule 3). While the move into a stand-in's new/ was held for 200 s, another client's message for someone else waited 195 s.
+
+### What else was tried, and was right
+- **A failing disk,** by strace. About 500 runs each failed a call of a delivery with a quota, a rule, a stand-in and a notice, with EIO, ENOSPC, EDQUOT, EACCES or ESTALE. Every 250 had one whole copy, every miss was logged, no quota was passed and no notice was repeated. Mail went on while writes under `--data` failed, and notices came back afterward.
+- **A hanging disk,** at 13 other points in a mailbox, a stand-in's mailbox, the outbox and `--data`. Other clients weren't held up, and the replies came within 2 minutes. A hang just after the move left a copy with a 451, as NOTES.md allows.
+- **Time limits, in real time:** silence before LHLO, between commands and within a message, messages that took just under and over 10 minutes, and a time away that began or ended while a message was arriving.
+- **Input built from a known answer:** 2,500 drawn headers with quoted, encoded and folded From, Cc, List-Id and Subject, 600 bodies sent 1 to 3 bytes at a time, and 1,000 drawn notices read back by Python. Also 21 odd addresses for owners.
+- **Load:** 100 clients at once with 1,000 recipients each, limits of 256 and 1,024 open files, 60 clients with one sender for 50 away owners, and 200 messages pipelined on a half-closed connection. 1,600 RCPTs with unknown ones among them, a message of 1 GiB and one a byte larger, 20,000 rules for everyone, and 1,000 tags against 5,000 folders.
+- **Files:** `--mail`, `--outbox` and `--data` inside each other, a second server on the same `--data`, a config behind links or with a byte order mark, and each file under `--data` removed, emptied or given a wrong byte.
+
+A power cut wasn't tried, though a trace shows the file and its folders synced around the move. Nor was the end of a quiet period on a real clock.
