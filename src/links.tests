@@ -64,3 +64,56 @@ test "old mail stays if new/ is a link to tmp/" {
     expect places() == ["bob/tmp"]
   })
 }
+
+const maildirs: List<Path> = [
+  "mail/ann@x.test", "mail/ann@x.test/.A", "mail/ann@x.test/.B", "mail/bob@x.test", "outbox",
+]
+
+const old_name = "1.R1.lmtpd,S=1"
+
+fn fill_maildirs() {
+  for folder in maildirs {
+    for part in ["new", "cur", "tmp", "store"] { write_file("{folder}/{part}/{old_name}", "x") }
+  }
+}
+
+// The sweep has to remove every Maildir's draft, except at or below `linked`, and nothing else.
+fn expect_sweep_to_spare(linked: Path) {
+  before = paths_in("mail") + paths_in("outbox")
+  sweep_after(0s)
+  after = paths_in("mail") + paths_in("outbox")
+  expect before.filter(path => not after.has(path)).sorted()
+    == maildirs
+      .filter(folder => not folder.display().starts_with(linked.display()))
+      .map(folder => "{folder}/tmp/{old_name}")
+      .sorted()
+}
+
+test "whichever part of a Maildir is a link, and wherever it leads, only the others are swept" {
+  (folder, part) = (each(maildirs), each("new", "cur", "tmp"))
+  target: Path = each("new", "cur", "tmp", "store", "gone", "../new", "/here/mail/bob@x.test/new")
+  with_server(() => {
+    fill_maildirs()
+    link("{folder}/{part}", target)
+    expect_sweep_to_spare(folder)
+  })
+}
+
+test "a mailbox or a folder that's a link isn't swept" {
+  folder: Path = each("mail/ann@x.test", "mail/ann@x.test/.A")
+  target: Path = each("moved", "../moved", "/here/mail/moved")
+  with_server(() => {
+    fill_maildirs()
+    main_host().run_function(() => io.rename(folder, "mail/moved"))
+    link(folder, target)
+    expect_sweep_to_spare(folder)
+  })
+}
+
+test "mail that a reader moved through a link into another Maildir's tmp/ stays" {
+  with_server(() => {
+    write_file("mail/ann@x.test/tmp/{old_name}:2,{each("", "S")}", "x")
+    sweep_after(0s)
+    expect places() == ["ann/tmp"]
+  })
+}
