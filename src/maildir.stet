@@ -109,6 +109,17 @@ fn check_real_folder(path: Path) fails io.Error {
   if not is_folder(path) { fail io.Error { path: path.display(), reason: :not_folder } }
 }
 
+// Fails if a Maildir's own new/, cur/ or tmp/ is a link, wherever it leads.
+fn refuse_linked_parts(folder: Path) fails io.Error {
+  for part in ["tmp", "cur", "new"] { refuse_link(part_of(folder, part)) }
+}
+
+fn refuse_link(path: Path) fails io.Error {
+  if io.stat_no_follow(path)?.kind == :link {
+    fail io.Error { path: path.display(), reason: :link }
+  }
+}
+
 fn write_draft(folder: Path, head: [u8], body: [u8]) -> Draft fails io.Error {
   // Readers take a message's size from S=, as Dovecot and Courier do.
   name = "{Clock.now().seconds()}.R{codec.hex(Random.bytes(16))}.lmtpd,S={head.size + body.size}"
@@ -142,11 +153,14 @@ fn discard(file: Path) {
 }
 
 // Removes the drafts that a crash left in tmp/, and in each subfolder's. Other programs' files are
-// left alone.
-pub fn remove_abandoned_drafts(mailbox: Path, now: Moment) fails io.Error {
+// left alone. So is a Maildir with a link, since what looks like its tmp/ may hold its mail.
+pub fn remove_abandoned_drafts(mailbox: Path, may_be_link: Bool, now: Moment) fails io.Error {
+  if not may_be_link { refuse_link(mailbox) }
+  refuse_linked_parts(mailbox)
   sweep_tmp(mailbox, now)
   for name in subfolder_names(mailbox) {
     {
+      refuse_linked_parts("{mailbox}/{name}")
       if is_folder("{mailbox}/{name}/tmp") { sweep_tmp("{mailbox}/{name}", now) }
     } catch e {
       Log.line("can't remove a folder's abandoned drafts: {e}")
@@ -156,7 +170,9 @@ pub fn remove_abandoned_drafts(mailbox: Path, now: Moment) fails io.Error {
 
 fn sweep_tmp(folder: Path, now: Moment) fails io.Error {
   for name in names_in("{folder}/tmp") {
+    // A colon begins a reader's flags, so that's mail, which a link elsewhere may have led here.
     if name.contains(".lmtpd,S=")
+        and not name.has(':')
         and name.cut('.').0.parse_digits(10) is some(written)
         and written < (now - max_draft_age).seconds() {
       discard(in_tmp(folder, name))

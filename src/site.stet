@@ -17,6 +17,4 @@ pub data Site {
 
 pub fn Site.mailbox(self, owner: OwnerName) -> Path { "{@mail_folder}/{owner}" }
 
-pub fn Site.maildirs(self) -> List<Path> {
-  @directory.owner_names().map(owner => @mailbox(owner)) + [@outbox]
-}
+pub fn Site.mailboxes(self) -> List<Path> { @directory.owner_names().map(owner => @mailbox(owner)) }
