@@ -117,3 +117,53 @@ test "mail that a reader moved through a link into another Maildir's tmp/ stays"
     expect places() == ["ann/tmp"]
   })
 }
+
+// ## Deliveries
+
+fn make_folder(path: Path) { main_host().run_function(() => io.make_folders(path)) }
+
+test "a mailbox that's a link to another gets neither its own mail nor a stand-in's copy" {
+  target: Path = each("eve@x.test", "/here/mail/eve@x.test")
+  with_server(() => {
+    make_folder("mail/eve@x.test/new")
+    link("mail/bob@x.test", target)
+    since = checkpoint()
+    expect mail(["bob@x.test", "eve@x.test"]) == "451 250"
+    expect since.was_logged(`can't deliver to "bob@x.test"`)
+    expect inbox("eve") is [own] and own.contains("Delivered-To: eve@x.test\n")
+
+    expect mail(["ann@x.test"]) == "250" and places() == ["ann/new", "eve/new"]
+    expect since.was_logged(`the mail of "ann@x.test" to the stand-in "bob@x.test"`)
+  })
+}
+
+test "a linked new/, cur/ or tmp/ gets 451 until the link is removed" {
+  (owner, part) = (each("bob@x.test", "ann@x.test"), each("new", "cur", "tmp"))
+  with_server(() => {
+    make_folder("mail/{owner}/store")
+    link("mail/{owner}/{part}", "store")
+    expect mail([owner]) == "451" and places().is_empty()
+
+    main_host().run_function(() => io.remove("mail/{owner}/{part}"))
+    expect mail([owner]) == "250"
+  })
+}
+
+test "--mail, --outbox and --data may be links, and are still swept" {
+  moves: List<(Path, Path)> = [("mail", "real/mail"), ("outbox", "real/outbox"), ("data", "record")]
+  with_server(() => {
+    kill()
+    make_folder("real")
+    for (path, target) in moves {
+      main_host().run_function(() => io.rename(path, target))
+      link(path, target)
+    }
+
+    for folder in ["mail/ann@x.test", "outbox"] { write_file("real/{folder}/tmp/{old_name}", "x") }
+    start([])
+    wait(1s)
+    expect mail(["ann@x.test"]) == "250"
+    expect paths_in("real").map(path => copy path.cut_last('/').0).sorted()
+      == ["real/mail/ann@x.test/new", "real/mail/bob@x.test/new", "real/outbox/new"]
+  })
+}
