@@ -258,6 +258,10 @@ fn store_if_it_fits(
       }
   }
 
+  // A mailbox with a link is neither written in nor called full.
+  claim before maildir.create(made) { maildir.showed_no_links(made) }
+  claim if succeeds { maildir.showed_no_links(mailbox) }
+
   if limit is some(bytes) {
     used = maildir.used_bytes(mailbox)
     if quota.refusal(bytes, used, head.size + message.size) is some(outcome) { return outcome }

@@ -1,7 +1,10 @@
 // These tests run the real main, with links in place of mailboxes and their parts.
 import file_details
 import io
-import server/scenarios { checkpoint, kill, main_host, move_clock, start, wait, write_file }
+import tasks
+import server/scenarios {
+  checkpoint, kill, main_host, move_clock, set_disk_fault, start, wait, write_file,
+}
 import ./main
 import ./scenes { arguments, codes, files_in, inbox, paths_in, places, post }
 
@@ -11,9 +14,10 @@ const owners = `
   {
     "owners": [
       {"address": "ann@x.test", "away": {"text": "Away", "stand_in": "bob@x.test"}},
-      {"address": "bob@x.test", "quota_bytes": 30000000},
+      {"address": "bob@x.test", "quota_bytes": 30000000, "file_by_tag": true},
       {"address": "eve@x.test", "quota_bytes": 1000}
-    ]
+    ],
+    "rules": [{"subject": "bill", "folder": "Bills"}]
   }
   `
 
@@ -21,8 +25,8 @@ fn with_server(scenario: fn()) {
   scenarios.run(main.main, settings: arguments, files: [("config.json", owners)], scenario)
 }
 
-fn mail(to: [Str]) -> Text {
-  codes(post("zed@y.test", to, "From: zed@y.test\nTo: ann@x.test\n\nHi\n"))
+fn mail(to: [Str], fields: Str = "") -> Text {
+  codes(post("zed@y.test", to, "From: zed@y.test\nTo: ann@x.test\n{fields}\nHi\n"))
 }
 
 // Puts a link in place of whatever is at `path`.
@@ -122,6 +126,10 @@ test "mail that a reader moved through a link into another Maildir's tmp/ stays"
 
 fn make_folder(path: Path) { main_host().run_function(() => io.make_folders(path)) }
 
+fn everything_in(folder: Path) -> List<Text> {
+  main_host().run_function(() => io.walk(folder, _ => true).map(entry => copy entry.name))
+}
+
 test "a mailbox that's a link to another gets neither its own mail nor a stand-in's copy" {
   target: Path = each("eve@x.test", "/here/mail/eve@x.test")
   with_server(() => {
@@ -165,5 +173,78 @@ test "--mail, --outbox and --data may be links, and are still swept" {
     expect mail(["ann@x.test"]) == "250"
     expect paths_in("real").map(path => copy path.cut_last('/').0).sorted()
       == ["real/mail/ann@x.test/new", "real/mail/bob@x.test/new", "real/outbox/new"]
+  })
+}
+
+// Ann has no quota, Bob has room, and Eve's mailbox is full.
+test "wherever a mailbox's link is and leads, its mail gets 451 and nothing is written" {
+  (owner, part) = (each("ann", "bob", "eve"), each("", "new", "cur", "tmp"))
+  target: Path = each(
+    "new",
+    "tmp",
+    "store",
+    ".Bills/new",
+    ".",
+    "gone",
+    "../store",
+    "/here/mail/store",
+    "/here/outbox",
+  )
+  with_server(() => {
+    mailbox: Path = "mail/{owner}@x.test"
+    for name in ["new", "tmp", "store"] { make_folder("{mailbox}/{name}") }
+    write_file("{mailbox}/.Bills/new/1.a.b", "x".repeat(1_000))
+    make_folder("mail/store")
+    link(if part.is_empty() { mailbox } else { "{mailbox}/{part}" }, target)
+
+    before = everything_in("mail")
+    for (tag, fields) in [("", ""), ("+bills", ""), ("", "Subject: bill\n")] {
+      since = checkpoint()
+      expect mail(["{owner}{tag}@x.test"], fields) == "451"
+      expect since.was_logged("can't deliver to \"{owner}@x.test\"")
+    }
+
+    expect everything_in("mail") == before and everything_in("outbox").is_empty()
+  })
+}
+
+// Syncs take a second each, so this tries a link after each of those before the move.
+test "a link that's made during a delivery doesn't get the mail" {
+  (fields, seconds) = if each(true, false) {
+    ("", each(0..2))
+  } else {
+    ("Subject: bill\n", each(0..4))
+  }
+
+  with_server(() => {
+    expect mail(["eve@x.test"], fields) == "250"
+    before = places()
+    set_disk_fault(:slow(1s))
+    (reply, _) = tasks.all(
+      () => mail(["bob@x.test"], fields),
+      () => {
+        wait(1s * seconds + 500ms)
+        link("mail/bob@x.test", "eve@x.test")
+      },
+    )
+    expect reply == "451" and places() == before
+  })
+}
+
+test "nothing is written through a link that's made while the mailbox is measured" {
+  with_server(() => {
+    make_folder("mail/bob@x.test/store")
+    write_file("mail/bob@x.test/cur/1.a.b", "")
+    set_disk_fault(:stalled("mail/bob@x.test/cur/1.a.b"))
+    (reply, _) = tasks.all(
+      () => mail(["bob@x.test"]),
+      () => {
+        wait(1s)
+        link("mail/bob@x.test/tmp", "store")
+        set_disk_fault(:ok)
+      },
+    )
+    expect reply == "451"
+      and everything_in("mail/bob@x.test") == ["cur", "cur/1.a.b", "store", "tmp"]
   })
 }

@@ -109,6 +109,15 @@ fn check_real_folder(path: Path) fails io.Error {
   if not is_folder(path) { fail io.Error { path: path.display(), reason: :not_folder } }
 }
 
+// The disk has said that neither the mailbox nor its own new/, cur/ or tmp/ is a link.
+pub spec fn showed_no_links(mailbox: Path) -> Bool {
+  was_no_link(mailbox) and every part in ["tmp", "cur", "new"] { was_no_link(part_of(mailbox, part)) }
+}
+
+spec fn was_no_link(path: Path) -> Bool {
+  any io.stat_no_follow(asked) returned stat { asked == path and stat?.kind != :link }
+}
+
 // Fails if a Maildir's own new/, cur/ or tmp/ is a link, wherever it leads.
 fn refuse_linked_parts(folder: Path) fails io.Error {
   for part in ["tmp", "cur", "new"] { refuse_link(part_of(folder, part)) }
