@@ -262,8 +262,11 @@ fn store_if_it_fits(
   claim before maildir.create(made) { maildir.showed_no_links(made) }
   claim if succeeds { maildir.showed_no_links(mailbox) }
 
+  // A link may be made at any time, so they're looked for again after each slow step.
+  maildir.refuse_links(mailbox)
   if limit is some(bytes) {
     used = maildir.used_bytes(mailbox)
+    maildir.refuse_links(mailbox)
     if quota.refusal(bytes, used, head.size + message.size) is some(outcome) { return outcome }
   }
 
@@ -274,7 +277,12 @@ fn store_if_it_fits(
       and store_in_folder(mailbox, name, false, head, message)
   }
 
-  if not is_filed { maildir.publish(maildir.stage(mailbox, head, message)) }
+  if not is_filed {
+    draft = maildir.stage(mailbox, head, message)
+    maildir.refuse_links(mailbox)
+    maildir.publish(draft)
+  }
+
   :stored
 }
 
@@ -303,9 +311,12 @@ fn store_in_folder(
   claim if succeeds and result { maildir.publish returned _ }
   claim if succeeds and not result { maildir.stage_in failed _ or was_refused() }
 
-  // A broken folder doesn't cost the copy. Only a hang does, or a failure at the last step.
+  // A broken folder doesn't cost the copy. Only a hang does, or a broken mailbox, or a failure at
+  // the last step.
   claim if fails {
-    is_hang returned true or (maildir.publish failed _ and not was_refused())
+    is_hang returned true
+      or maildir.refuse_links(mailbox) failed _
+      or (maildir.publish failed _ and not was_refused())
   }
 
   draft = maildir.stage_in(mailbox, name, may_make, head, message) catch e {
@@ -314,6 +325,7 @@ fn store_in_folder(
     return false
   }
 
+  maildir.refuse_links(mailbox)
   maildir.publish(draft) catch io.Error(e) {
     // Only these say that new/ refused the file. After others it may be there, or have been read.
     if e.reason is not (:denied | :cross_device) { fail e }

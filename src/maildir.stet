@@ -111,11 +111,19 @@ fn check_real_folder(path: Path) fails io.Error {
 
 // The disk has said that neither the mailbox nor its own new/, cur/ or tmp/ is a link.
 pub spec fn showed_no_links(mailbox: Path) -> Bool {
-  was_no_link(mailbox) and every part in ["tmp", "cur", "new"] { was_no_link(part_of(mailbox, part)) }
+  was_no_link(mailbox)
+    and every part in ["tmp", "cur", "new"] { was_no_link(part_of(mailbox, part)) }
 }
 
 spec fn was_no_link(path: Path) -> Bool {
   any io.stat_no_follow(asked) returned stat { asked == path and stat?.kind != :link }
+}
+
+pub fn refuse_links(mailbox: Path) fails io.Error {
+  claim if succeeds { showed_no_links(mailbox) }
+
+  refuse_link(mailbox)
+  refuse_linked_parts(mailbox)
 }
 
 // Fails if a Maildir's own new/, cur/ or tmp/ is a link, wherever it leads.

@@ -38,6 +38,7 @@ claim never uses notices.answer except [talk.receive]
 claim never uses history.History.record except [notices.send_if_due]
 
 // Each step on a Maildir is taken where a disk that hangs can't hold up the other tasks.
+claim before maildir.refuse_links(_) inside maildir.unless_hung { true }
 claim before maildir.used_bytes(_) inside maildir.unless_hung { true }
 claim before maildir.stage(_) inside maildir.unless_hung { true }
 claim before maildir.stage_in(_) inside maildir.unless_hung { true }
