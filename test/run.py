@@ -28,6 +28,7 @@ def write_config():
         {"address": "bob@x.test"},
         {"address": "kim@x.test", "quota_bytes": QUOTA},
         {"address": "lee@x.test", "quota_bytes": QUOTA},
+        {"address": "old@x.test", "quota_bytes": 30_000_000},
     ] + [{"address": address, "quota_bytes": QUOTA, "away": away} for address in CROWD]
     with open("config.json", "w") as file:
         json.dump({"owners": owners, "aliases": {"sales@x.test": "ann@x.test"}}, file)
@@ -112,6 +113,27 @@ def links_in_a_mailbox_are_not_followed():
     assert post("zed@y.test", ["lee@x.test"], b"Subject: Hello\r\n") == [250]
 
 
+def a_large_mailbox_without_sizes_in_its_names_takes_twenty_messages_at_once():
+    os.makedirs("mail/old@x.test/cur")
+    for i in range(200_000):
+        with open(f"mail/old@x.test/cur/{i}.M1P2.host:2,S", "wb") as file:
+            file.write(b"x" * 100)
+
+    def send(_=None):
+        return post("zed@y.test", ["old@x.test"], b"Hi\r\n")[0]
+
+    with concurrent.futures.ThreadPoolExecutor(20) as pool:
+        replies = list(pool.map(send, range(20)))
+    assert replies == [250] * 20, replies
+
+    added = "mail/old@x.test/cur/171.M2P2.host:2,S"
+    with open(added, "wb") as file:
+        file.write(b"x" * 10_000_000)
+    assert send() == 452
+    os.remove(added)
+    assert send() == 250
+
+
 def the_largest_message_is_stored_whole():
     line = b"x" * (MAX_MESSAGE_BYTES - 1)
     assert post("zed@y.test", ["bob@x.test", "kim@x.test"], line + b"\r\n") == [250, 552]
@@ -188,6 +210,7 @@ def main():
             a_letter_gets_one_copy_and_one_notice,
             many_clients_fill_one_mailbox_and_not_the_next,
             links_in_a_mailbox_are_not_followed,
+            a_large_mailbox_without_sizes_in_its_names_takes_twenty_messages_at_once,
             the_largest_message_is_stored_whole,
             the_most_recipients_each_get_a_copy_and_send_a_notice,
         )
