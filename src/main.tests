@@ -484,3 +484,27 @@ test "whatever fails, retries don't take a mailbox over its quota" {
     expect inbox("kim").size == 1
   })
 }
+
+fn lookups() -> Int { Fs.stat_path.calls.size + FileInfo.stat.calls.size }
+
+// Work takes no time in a scene, so this counts what makes a large mailbox slow.
+fn lookups_for(messages: Int, files: Int, folder: Str, ending: Str) -> Int {
+  var count = 0
+  with_server(() => {
+    for i in 0..files { write_file("mail/kim@x.test/{folder}/{i}.a.b{ending}", "") }
+    wait(1s)
+    set_disk_fault(:slow(1s))
+    before = lookups()
+    expect tasks.map_index(messages, i => post_to_kim(160, "gateway-{i}")).all(it => it == "250")
+    count = lookups() - before
+  })
+
+  count
+}
+
+test "a file is looked up once for a message, twice for a crowd, and never if its name has its size" {
+  (messages, ending, least, most) = each((1, ":2,S", 1, 1), (6, ":2,S", 1, 2), (6, ",S=0", 0, 0))
+  folder = each("new", "cur", ".Sent/cur")
+  added = lookups_for(messages, 101, folder, ending) - lookups_for(messages, 1, folder, ending)
+  expect 100 * least <= added <= 100 * most
+}
