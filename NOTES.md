@@ -39,6 +39,7 @@
 - A full mailbox gets 452, so the gateway keeps the mail. Only a message that's larger than the whole quota is refused for good, with 552.
 - A quota counts the files in new/ and cur/, and in those of subfolders such as .Sent. A size in a file's name (`,S=`) is trusted, and links aren't followed.
 - A mailbox is measured until two totals in a row agree, or else the largest of four counts. So one move by a mail reader can't change the answer, though a run of them still could.
+- Whatever a reader did before a message's delivery began counts for it. So do files that are added, moved or removed while it waits for its turn, but one that's resized under the same name meanwhile may count at its old size.
 - A mailbox that's a link gets 451, and so does one whose own new/, cur/ or tmp/ is, wherever the link leads and even if the mailbox is full. That's logged, and nothing is written through the link. `--mail`, `--outbox` and `--data` themselves may be links.
 - A draft that a crash left in tmp/, or in a folder's tmp/, is removed once it's 36 hours old, at the next start or daily sweep. A file with a reader's flags (`:2,`) isn't a draft.
 - The sweep removes nothing from a mailbox that's a link, or from a mailbox, folder or outbox whose own new/, cur/ or tmp/ is one, and logs that. Such a mailbox's folders are left alone too.

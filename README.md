@@ -45,7 +45,8 @@ The final replies are below. Ann has one copy in mail/ann@example.org/new, and h
 - **Files are private** to the user who runs the server, so run mail readers as that user. `--data` holds the record of who has had a notice.
 - `--hostname` sets the name in greetings and headers. `--max-message-bytes` is 50 MiB by default, and a message may have 1,000 recipients.
 - Each connection is allowed twice the message limit in memory, and the server takes only as many as fit. On a small machine, lower the limit.
-- A mailbox with a quota is measured at each delivery, which takes about 0.25 s for 200,000 messages.
+- A mailbox with a quota is measured at each delivery. For 200,000 messages, that took 0.4 s with `,S=` in their names and 1.9 s without, on a machine where Python adds up their sizes in 0.6 s.
+- Deliveries to such a mailbox take turns, and those that wait together share the sizes that were looked up. So 20 at once took 8 s with `,S=` and 10 s without. One that waits 30 s gets 451, which at that size happens past about 80 at once, with either kind of name.
 
 ## The config
 It's read at startup, so restart the server after a change.
@@ -176,4 +177,4 @@ The numbers are those of the rules in NOTES.md. Each part says what's proved, an
 A scene can't hang the removal of a draft, so that was only tried by hand.
 
 ## The code
-In src/, **talk** handles a connection, with **protocol**, **session** and **incoming** for commands, their order and the message's text. **directory** resolves addresses. **filing** chooses a folder, with **rule**, **header** and **folder**. **delivery** stores the copies, with **outcomes**, **quota** and **maildir**. **stand_ins** decides who else gets one. **notices** writes away notices, with **automatic**, **away** and **history**. **signs** is only for claims.
+In src/, **talk** handles a connection, with **protocol**, **session** and **incoming** for commands, their order and the message's text. **directory** resolves addresses. **filing** chooses a folder, with **rule**, **header** and **folder**. **delivery** stores the copies, with **outcomes**, **quota**, **maildir** and **known_sizes**. **stand_ins** decides who else gets one. **notices** writes away notices, with **automatic**, **away** and **history**. **signs** is only for claims.

@@ -10,6 +10,7 @@ import ./envelope { Envelope, Recipient }
 import ./filing { Place }
 import ./folder { FolderName }
 import ./header { Header }
+import ./known_sizes { Ticket }
 import ./maildir
 import ./outcomes { Outcome, Receipt }
 import ./quota
@@ -167,8 +168,9 @@ fn deliver_copy(
   owner = site.directory.owner(recipient.owner)
   head = trace_headers(site, envelope, recipient, Clock.now())
   mailbox = site.mailbox(owner.name)
+  ticket = Ticket(mailbox)
   outcome = in_turn(owner, () => {
-    maildir.unless_hung(() => store_if_it_fits(mailbox, owner.quota, head, message, place))
+    maildir.unless_hung(() => store_if_it_fits(mailbox, owner.quota, head, message, place, ticket))
   }) catch e {
     Log.line("can't deliver to {owner.name}: {e}")
     return :not_saved
@@ -193,6 +195,7 @@ fn store_if_it_fits(
   head: [u8],
   message: [u8],
   place: Place,
+  ticket: Ticket,
 ) -> Outcome {
   // Mail counts as stored only if it was published.
   claim if succeeds and result is :stored { maildir.publish returned _ }
@@ -265,7 +268,7 @@ fn store_if_it_fits(
   // A link may be made at any time, so they're looked for again after each slow step.
   maildir.refuse_links(mailbox)
   if limit is some(bytes) {
-    used = maildir.used_bytes(mailbox)
+    used = maildir.used_bytes(mailbox, ticket)
     maildir.refuse_links(mailbox)
     if quota.refusal(bytes, used, head.size + message.size) is some(outcome) { return outcome }
   }

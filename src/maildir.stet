@@ -6,12 +6,16 @@ import file_details
 import io
 import tasks
 import ./folder { FolderName }
+import ./known_sizes { Sizes, Ticket }
 
 const max_draft_age = 36h  // the usual one for a Maildir
 
 const max_disk_time = 2m
 
 const max_measurings = 4  // Whichever one a move spoils, that leaves two good ones in a row.
+
+// For more files than this it pays to open their folder, where each lookup is several times faster.
+const max_lookups_by_path = 4
 
 // Runs work on one Maildir so that, if its disk hangs, the other tasks carry on and this one fails.
 pub inline fn unless_hung<R: Owned>(
@@ -199,14 +203,21 @@ fn sweep_tmp(folder: Path, now: Moment) fails io.Error {
 
 // The size of all the messages in a Maildir and in its subfolders, such as .Sent. It's measured
 // each time, since mail readers add and remove messages without telling this server.
-pub fn used_bytes(folder: Path) -> i128 fails io.Error {
+pub fn used_bytes(folder: Path, ticket: Ticket) -> i128 fails io.Error {
   claim if succeeds { result >= 0 }
 
-  // A message that a reader moves or flags meanwhile may be missed or counted twice, and a Maildir
-  // has no lock. So it's measured until two totals in a row agree, or else the largest is taken.
-  var last = measure(folder), largest = last
+  var known = ticket.take_known()
+  total = measure_until_steady(folder, edit known.sizes)
+  ticket.pass_on(known)
+  total
+}
+
+// A message that a reader moves or flags meanwhile may be missed or counted twice, and a Maildir
+// has no lock. So it's measured until two totals in a row agree, or else the largest is taken.
+fn measure_until_steady(folder: Path, edit sizes: Sizes) -> i128 fails io.Error {
+  var last = measure(folder, edit sizes), largest = last
   for _ in 1..max_measurings {
-    total = measure(folder)
+    total = measure(folder, edit sizes)
     if total == last { return total }
     last = total
     largest = max(largest, total)
@@ -215,14 +226,40 @@ pub fn used_bytes(folder: Path) -> i128 fails io.Error {
   largest
 }
 
-fn measure(folder: Path) -> i128 fails io.Error {
+fn measure(folder: Path, edit sizes: Sizes) -> i128 fails io.Error {
   claim if succeeds { result >= 0 }
 
   var total: i128 = 0
   for part in message_folders(folder) {
+    edit known = sizes.get_or_insert(part.display(), Map())
+    var unknown = List<Text>()
     for name in names_in(part) {
-      total += size_in_name(name) else size_on_disk("{part}/{name}")
+      match size_in_name(name) else known.get(name) {
+        some(size) => total += size
+        none => unknown.push(name)
+      }
     }
+
+    if unknown.size > max_lookups_by_path {
+      total += look_up_many(part, unknown, edit known)
+    } else {
+      for name in unknown {
+        total += message_size(io.stat_no_follow("{part}/{name}")) else 0
+      }
+    }
+  }
+
+  total
+}
+
+// Returns the total size of these files, and adds each one's to `known`.
+fn look_up_many(folder: Path, names: [Text], edit known: Map<Text, Size>) -> i128 fails io.Error {
+  opened = io.Folder.open_to_read(folder) catch io.Error { reason: :missing, .. } { return 0 }
+  var total: i128 = 0
+  for name in names {
+    size = message_size(opened.stat(name)) else continue
+    known[name] = size
+    total += size
   }
 
   total
@@ -250,8 +287,8 @@ fn size_in_name(name: Str) -> Size? {
 }
 
 // A link or a folder isn't a message, and a file that a reader has just removed takes no space.
-fn size_on_disk(path: Path) -> Size fails io.Error {
-  if io.stat_no_follow(path) is some(stat) and stat.kind == :file { Size(stat.size) } else { 0 }
+fn message_size(found: io.Stat?) -> Size? {
+  if found is some(stat) and stat.kind == :file { Size(stat.size) } else { none }
 }
 
 // A mailbox that has had no mail yet has no folders.

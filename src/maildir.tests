@@ -24,6 +24,11 @@ test "whatever is put wherever in a mailbox, only the files in new/ and cur/ cou
     Fs.write_file(path, "x".repeat(100))
   }
 
+  // Many files are looked up in another way than a few.
+  for i in 0..each(0, 10) {
+    for folder in ["new", "cur", ".Sent/cur"] { Fs.write_file("box/{folder}/empty{i}", "") }
+  }
+
   (place, is_for_mail): (Path, Bool) = each(
     ("box/notes", false),
     ("box/.Notes", false),
@@ -36,5 +41,5 @@ test "whatever is put wherever in a mailbox, only the files in new/ and cur/ cou
   )
   thing = each(Thing.all)
   thing.put(place)
-  expect used_bytes("box") == if is_for_mail and thing is :file { 350 } else { 300 }
+  expect used_bytes("box", Ticket("box")) == if is_for_mail and thing is :file { 350 } else { 300 }
 }

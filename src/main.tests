@@ -485,6 +485,55 @@ test "whatever fails, retries don't take a mailbox over its quota" {
   })
 }
 
+// Gives Kim 500 bytes, in enough files that their sizes are shared.
+fn write_many_for_kim() {
+  for i in 0..10 {
+    write_file("mail/kim@x.test/cur/{i}.a.b", "x".repeat(20))
+    write_file("mail/kim@x.test/.Sent/cur/{i}.a.b", "x".repeat(30))
+  }
+}
+
+// Each change leaves 100 bytes more or less, while the first message is being written.
+test "a message that waits behind another sees what a reader has done" {
+  (change, room) = each(("add", 200), ("replace", 200), ("remove", 400), ("rewrite", 200))
+  (excess, expected) = each((0, "250"), (1, "452"))
+  with_server(() => {
+    write_many_for_kim()
+    set_disk_fault(:slow(1s))
+    (first, second, _) = tasks.all(
+      () => post_to_kim(200),
+      () => {
+        wait(if change == "rewrite" { 2500ms } else { 500ms })  // A rewrite has to come first.
+        post_to_kim(room + excess, "other")
+      },
+      () => {
+        wait(1500ms)
+        cur = "mail/kim@x.test/cur"
+        match change {
+          "add" => write_file("{cur}/10.a.b", "x".repeat(100))
+          "replace" => {
+            remove_file("{cur}/0.a.b")
+            write_file("{cur}/0.a.b:2,S", "x".repeat(120))
+          }
+          "remove" => {
+            for i in 0..5 { remove_file("{cur}/{i}.a.b") }
+          }
+          else => write_file("{cur}/0.a.b", "x".repeat(120))
+        }
+      },
+    )
+    expect first == "250" and second == expected
+  })
+}
+
+test "messages that share the sizes of a mailbox's files can't share its free space" {
+  with_server(() => {
+    write_many_for_kim()
+    replies = simulate(only: [], () => tasks.map_index(4, i => post_to_kim(250, "gateway-{i}")))
+    expect replies.sorted() == ["250", "250", "452", "452"]
+  })
+}
+
 fn lookups() -> Int { Fs.stat_path.calls.size + FileInfo.stat.calls.size }
 
 // Work takes no time in a scene, so this counts what makes a large mailbox slow.
@@ -505,6 +554,6 @@ fn lookups_for(messages: Int, files: Int, folder: Str, ending: Str) -> Int {
 test "a file is looked up once for a message, twice for a crowd, and never if its name has its size" {
   (messages, ending, least, most) = each((1, ":2,S", 1, 1), (6, ":2,S", 1, 2), (6, ",S=0", 0, 0))
   folder = each("new", "cur", ".Sent/cur")
-  added = lookups_for(messages, 101, folder, ending) - lookups_for(messages, 1, folder, ending)
+  added = lookups_for(messages, 110, folder, ending) - lookups_for(messages, 10, folder, ending)
   expect 100 * least <= added <= 100 * most
 }
