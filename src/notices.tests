@@ -113,6 +113,31 @@ test "a sender whose gateway signs with btv1 gets one notice, and a robot there 
   })
 }
 
+fn notices_for_each(names: [Str]) -> List<Int> {
+  names.map(name => notices_for("{name}@y.test", ["ann@x.test"]))
+}
+
+test "a sender whose hash comes after their name gets one notice, and a robot there gets none" {
+  with_server(() => {
+    expect notices_for_each(["prvs=zed=0123abcd"]) == [1]
+    expect outbox()[0].contains("To: prvs=zed=0123abcd@y.test\n")
+    expect notices_for_each([
+      "prvs=zed=0124ffff", "prvs=Zed+a/0126ABCDEF", "prvs=0127abcd=zed", "zed",
+      "prvs=noreply=0125abcd",
+    ]) == [0, 0, 0, 0, 0]
+    expect notices_for("SRS0=h=TT=y.test=prvs=zed=0128abcd@f.test", ["ann@x.test"]) == 0
+    expect notices_for_each(["prvs=kim=0124ffff"]) == [1]
+  })
+}
+
+test "the name comes last if the first part is a hash, or the last part isn't" {
+  with_server(() => {
+    expect notices_for_each(["prvs=0123abcdef=12345678", "12345678"]) == [1, 0]
+    expect notices_for_each(["prvs=12ab=lee", "lee"]) == [1, 0]
+    expect notices_for_each(["prvs=max=0123abc", "max", "0123abc"]) == [1, 1, 0]
+  })
+}
+
 test "a mailbox that forwards with SRS in its tag isn't taken for the sender" {
   (name, domain) = each(("old", "z.test"), ("lee", "x.test"))
   with_server(() => {
