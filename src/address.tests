@@ -18,9 +18,28 @@ expect parsed("+15550100{each("", "+a")}@x.test").untagged_key() == "+15550100@x
 expect parsed(each("ann+a@x.test", "prvs=1234=Ann+a@x.test")).unsigned().key() == "ann+a@x.test"
 expect parsed("SRS0=a+b=XY=y.test{each("", ".")}=zed@x.test").unsigned().key() == "zed@y.test"
 
+test "only a hash after a name is taken off the end, and only if no hash comes first" {
+  hashes = ["01234567", "89abcdefA", "BCDEF01234"]
+  parts = hashes[..] + ["zed", "0123abc", "0123456789a", "0123abcg", "+1234567"]
+  (first, sign, last) = (each(parts), each("=", "/"), each(parts))
+  signed = "prvs={first}{sign}{last}"
+  expected = match (hashes.has(first), sign, hashes.has(last)) {
+    (false, "=", true) | (_, "/", true) => first
+    (_, "=", _) => last
+    else => signed[..]
+  }
+
+  expect parsed("{signed}@y.test").unsigned().local == expected.lower_ascii()
+}
+
+expect parsed("prvs=a/b=c{each("=", "/")}0123abcd@y.test").unsigned().local == "a/b=c"
+expect parsed("{each("prvs=", "msprvs1=zed")}=0123abcd@y.test").unsigned().local == "0123abcd"
+
 test "a name that only begins like a signature is left alone" {
   text = each(
     "prvs=ann@x.test",
+    "prvs=0123abcd@x.test",
+    "prvs=/0123abcd@x.test",
     "srs0@x.test",
     "srs0+ann@x.test",
     "srs2=a=b=y.test=zed@x.test",

@@ -8,6 +8,8 @@ pub type Quoting = bare | quoted | escaped
 
 pub type Signature =
   | batv
+  | old_batv
+  | old_batv_with_slash
   | microsoft_batv
   | barracuda_batv
   | srs0
@@ -45,6 +47,8 @@ fn Name.signed(self, signature: Signature) -> Name {
   forwarded = "a+b/=XY={@domain}={@local}"
   match signature {
     :batv => Name { local: "prvs=0123abcd={@local}", domain: @domain }
+    :old_batv => Name { local: "prvs={@local}=0124ffff", domain: @domain }
+    :old_batv_with_slash => Name { local: "prvs={@local}/0126ABCDEF", domain: @domain }
     :microsoft_batv => Name { local: "msprvs1=19AbC={@local}", domain: @domain }
     :barracuda_batv => Name { local: "btv1==489a1b2c3d4=={@local}", domain: @domain }
     :srs0 => Name { local: "SRS0={forwarded}", domain: "relay.test" }
