@@ -10,7 +10,7 @@
 4. I get one copy of a message, however many of my addresses it was sent to.
 5. A delivery never takes my mailbox over its quota, and mail that fits isn't refused as too much.
 6. My away notice never answers automatic mail.
-7. Nobody gets my away notice twice within the quiet period.
+7. Nobody gets my away notice twice within the quiet period, whichever of the known signatures their address has.
 8. Filing only chooses where in my own mailbox my copy goes. No rule or broken folder loses it or doubles it.
 9. Nothing that a sender writes can make a folder that no rule names, or put mail outside my mailbox.
 10. The first rule that matches decides, and nobody else's own rules affect my mail.
@@ -80,5 +80,5 @@
 ### Limits
 - After a crash, mail may arrive twice, but is never lost. An away notice may be lost, but is never repeated. The same goes for a disk that fails at the last step: a copy may be stored and still get 451, and a notice may start its quiet period and never reach the outbox.
 - Rule 3 doesn't cover a disk that hangs in the system call that renames a message, or in a write under `--data`. The whole server then waits, since Stet makes those calls on the main thread.
-- These robots get a notice if their header has no mark: root@, noreply2@, one that's named only in Sender, and mail with a sender whose header says `Return-Path: <>`. The old BATV forms prvs=NAME=HASH and prvs=NAME/HASH get one for each hash.
+- These robots get a notice if their header has no mark: root@, noreply2@, one that's named only in Sender, and mail with a sender whose header says `Return-Path: <>`.
 - If a new config changes which owner an address leads to, that address counts as another sender, and may get a second notice.

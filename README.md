@@ -65,6 +65,11 @@ It's read at startup, so restart the server after a change.
 
 A notice is due if the message was stored, isn't automatic or spam, wasn't filed by a rule that forbids one, names one of the owner's addresses in To, Cc or Bcc (or their Resent- forms), and its sender has had no notice from that owner within the quiet period. NOTES.md has the finer rules and limits.
 
+A sender is known behind BATV and SRS signatures. In BATV's older `prvs=NAME=HASH` and `prvs=NAME/HASH`, a hash is 8 to 10 hexadecimal digits. If what follows `prvs=` begins with a hash and `=`, or doesn't end with a hash, it's read as the usual `prvs=HASH=NAME`. An address can't always show which part is the name:
+- Someone whose name looks like a hash, as in `prvs=12345678=HASH`, or whose hash doesn't, is taken for the hash. They get a notice for each one.
+- `prvs=12ab=12345678` is taken for 12ab, even if the sender is 12345678.
+- Someone whom an earlier version recorded under their hash may get one more notice.
+
 ## Copying mail to a stand-in
 ```json
 {

@@ -77,11 +77,13 @@ pub fn Address.unsigned(self) -> Address {
 }
 
 // Returns the local part and the domain inside one signature, which is one of these:
-// - BATV's prvs=HASH=ann, or btv1==HASH==ann
+// - BATV's prvs=HASH=ann, its older prvs=ann=HASH and prvs=ann/HASH, or btv1==HASH==ann
 // - a forwarder's SRS0=HASH=DAY=example.org=ann, or MAILBOX+SRS=HASH=DAY=example.org=ann
 // - a later forwarder's SRS1=HASH=FIRST==HASH=DAY=example.org=ann
 // Plus or minus may stand for the sign after SRS0 or SRS1.
 fn inside_signature(local: Str, domain: Str) -> (Text, Text)? {
+  if name_before_hash(local) is some(name) { return (copy name, copy domain) }
+
   is_forwarded = local.starts_with("srs") and local.get(4) is some('+' | '-')
   signed = if is_forwarded { "{local[..4]}={local[5..]}" } else { copy local }
   parts = signed.split('=').list()
@@ -94,6 +96,19 @@ fn inside_signature(local: Str, domain: Str) -> (Text, Text)? {
     else => none
   }
 }
+
+// The name in one of BATV's older forms. If both ends look like a hash, it's the newer form.
+fn name_before_hash(local: Str) -> Str? {
+  signed = try local.strip_prefix("prvs=")
+  end = try signed.bytes.find_last_where(byte => byte is '=' | '/')
+  if end > 0 and is_hash(signed[end + 1..]) and not is_hash(signed.cut('=').0) {
+    signed[..end]
+  } else {
+    none
+  }
+}
+
+fn is_hash(text: Str) -> Bool { 8 <= text.size <= 10 and text.parse_digits(16) is not none }
 
 // A plus sign that begins a name, as in a phone number, doesn't begin a tag.
 fn untagged(local: Str) -> Str {
