@@ -17,7 +17,9 @@ const owners = `
         {"from": "@bank.test", "folder": "inbox"},
         {"to": "sales@x.test", "spam": false, "folder": "Sales", "notice": false},
         {"list": "go.lists.test", "folder": "Lists/Go"},
-        {"from": "kim@y.test", "subject": "März bill", "folder": "Bills"}
+        {"from": "kim@y.test", "subject": "März bill", "folder": "Bills"},
+        {"subject": "big bill", "folder": "Bills"},
+        {"subject": "tax \t due ", "folder": "Tax"}
       ]},
       {"address": "bob@x.test", "quota_bytes": 1000}
     ],
@@ -83,6 +85,22 @@ test "a rule reads the author's address and the decoded subject, and filed mail 
   with_server(() => {
     expect mail(letter("Subject: Your =?iso-8859-1?q?M=E4rz_BILL?=\n", from)) == "250"
     expect places() == [place] and notices() == 1
+  })
+}
+
+test "a subject matches however it's folded, and is stored as it came" {
+  (subject, place) = each(
+    ("big\n\tbill", "ann/.Bills/new"),
+    ("big\n    bill", "ann/.Bills/new"),
+    ("=?utf-8?q?big=09_bill?=", "ann/.Bills/new"),
+    ("Tax due now", "ann/.Tax/new"),
+    ("bigbill", "ann/new"),
+    ("tax dues", "ann/new"),
+  )
+  with_server(() => {
+    message = letter("Subject: {subject}\n")
+    expect mail(message) == "250" and places() == [place]
+    expect files_in("mail")[0].ends_with(message)
   })
 }
 
