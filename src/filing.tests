@@ -60,6 +60,36 @@ test "`from` is an author's address, or exactly their domain" {
   }
 }
 
+table Gap   | plain: Str   | in_json: Str | encoded: Str {
+  nothing   | ""           | ""           | ""
+  space     | " "          | " "          | "_"
+  tab       | "\t"         | `\t`         | "=09"
+  run       | " \t  "      | ` \t  `      | "_=09=20_"
+  fold      | "\n\t"       | "  "         | "_?=\n =?utf-8?q?_"
+  long_fold | " \n \n    " | `\t\t`       | "?=\n\t=?utf-8?q?=09"
+}
+
+test "`subject` asks where the gaps between words are, and not what's in them" {
+  (wanted, sent, is_encoded) = (each(Gap.all), each(Gap.all), each(true, false))
+  field = if is_encoded {
+    "Subject: =?utf-8?q?a{sent.encoded}B{sent.encoded}c?="
+  } else {
+    "Subject: a{sent.plain}B{sent.plain}c"
+  }
+
+  gap = wanted.in_json
+  expect holds("'subject': 'A{gap}b{gap}c'", field) == ((wanted is :nothing) == (sent is :nothing))
+
+  // A gap at either end of the rule has to be there too.
+  for part in ["{gap}b", "b{gap}"] {
+    expect holds("'subject': '{part}'", field) == (wanted is :nothing or sent is not :nothing)
+  }
+
+  for part in ["{gap}a", "c{gap}"] {
+    expect holds("'subject': '{part}'", field) == (wanted is :nothing)
+  }
+}
+
 test "a rule matches only if all its conditions hold" {
   (to, from, list) = (each("sales", "ann"), each("kim", "zed"), each("go.test", "ago.test"))
   (subject, spam) = (each("Your BILL", "Hi"), each("no", "yes"))
