@@ -119,7 +119,7 @@ A rule matches if all its conditions hold. The first match decides, trying the o
 | `to` | One of the recipients that were accepted for this owner, before aliases are followed. Without a tag, it covers every tag. |
 | `from` | An address in From, compared in the same way, or `@domain` for exactly that domain. |
 | `list` | What's inside List-Id's angle brackets. |
-| `subject` | A part of the unfolded, decoded Subject. |
+| `subject` | A part of the unfolded, decoded Subject. In both, each run of spaces and tabs counts as one space. A space at either end of the rule still counts. |
 | `spam` | True or false. Mail is spam if the first word of X-Spam-Flag, X-Spam or X-Spam-Status is "yes". |
 | `notice` | If false, the mail that this rule decides gets no away notice, and starts no quiet period. |
 

@@ -22,9 +22,20 @@ pub fn Header.read(message: [u8]) -> Header {
   Header {
     authors: authors_in(headers),
     lists: Set.of(headers.get_all("List-Id").filter_map(value => list_id(value))),
-    subjects: headers.get_all("Subject").map(value => mime.decode_header_text(value).lower_ascii()),
+    subjects: headers.get_all("Subject").map(value => subject_key(mime.decode_header_text(value))),
     is_spam: headers.fields().any(it => automatic.is_spam_mark(it.name, it.unfolded_value())),
   }
+}
+
+// How a Subject and a rule's part of one are both spelled, with one space for each run of blanks.
+pub fn subject_key(text: Str) -> Text {
+  var key = ""
+  for at, word in text.lower_ascii().split_in(blanks) {
+    if at > 0 and not key.ends_with(" ") { key.push(' ') }
+    key.add(word)
+  }
+
+  key
 }
 
 // A word that the limit cuts in two is left out, or "yesterday" could be read as "yes".

@@ -3,7 +3,7 @@ import json
 import ./address { Address }
 import ./config { RuleConfig }
 import ./folder { FolderName }
-import ./header { Header }
+import ./header { Header, subject_key }
 
 // The conditions are spelled as they're compared, with A to Z in lower case.
 pub data Rule {
@@ -51,7 +51,7 @@ pub fn Rule.new(entry: RuleConfig) -> Rule fails Flaw {
     to: if entry.to is some(text) { recipient_key(text) else fail Flaw.bad_to } else { none },
     from: if entry.from is some(text) { author_key(text) else fail Flaw.bad_from } else { none },
     list: if entry.list is some(text) { list_key(text) else fail Flaw.bad_list } else { none },
-    subject: entry.subject.map(text => text.lower_ascii()),
+    subject: entry.subject.map(text => subject_key(text)),
     spam: entry.spam,
     allows_notice: entry.notice,
   }
