@@ -114,6 +114,21 @@ test "commands have to come in order, and RSET or LHLO starts again" {
   })
 }
 
+test "an unknown parameter with angle brackets isn't blamed on the address" {
+  with_server(() => {
+    expect codes(send("a", "LHLO a\r\n")) == "220 250"
+    for (command, reply) in [
+      ("MAIL FROM:<a@y.test> AUTH=<>", "555 5.5.4 Unknown parameter"),
+      ("MAIL FROM:<> AUTH=<>", "555 5.5.4 Unknown parameter"),
+      (`MAIL FROM:<"a> b"@y.test> SIZE=9`, "250 2.1.0 Sender OK"),
+      ("RCPT TO:<bob@x.test> X=<a>", "555 5.5.4 Unknown parameter"),
+      ("RCPT TO:<bob@x.test>", "250 2.1.5 Recipient OK"),
+    ] {
+      expect send("a", "{command}\r\n") == "{reply}\r\n"
+    }
+  })
+}
+
 test "a declared size and the number of recipients are limited" {
   with_server(() => {
     expect send("a", "LHLO a\r\n").contains("250-SIZE 52428800\r\n")
