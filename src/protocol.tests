@@ -21,6 +21,29 @@ test "RCPT takes one address" {
   expect parse("RCPT TO:<a@x.test> NOTIFY=NEVER") == :invalid(:unknown_parameter)
 }
 
+test "after any good path, an unknown parameter is called that, whatever is in it" (
+  picks: List<u8>,
+) {
+  pieces = ["<", ">", "> ", `"`, `\`, " ", ":", "@", "a@x.test"]
+  value = picks.map(pick => pieces[pick % pieces.size]).join("")
+  for path in [
+    "a@x.test",
+    `"a> b"@x.test`,
+    `"a\"> b"@x.test`,
+    `"a\\"@x.test`,
+    `@r.test:"> "@x.test`,
+  ] {
+    expect parse("MAIL FROM:<{path}> SIZE=9") is :mail(some(_), some(9))
+    expect parse("RCPT TO:<{path}>") is :recipient(_)
+    for command in ["MAIL FROM:<>", "MAIL FROM:<{path}> SIZE=9", "RCPT TO:<{path}>"] {
+      expect parse("{command} X={value}") == :invalid(:unknown_parameter)
+    }
+  }
+}
+
+expect parse("MAIL FROM:<{each("a>b@x.test", `"a@x.test`, "a@x.test>")}> SIZE=9")
+  == :invalid(:bad_sender)
+
 test "no line makes the parser panic" (rest: List<u8>) {
   _ = parse(concat([each("", "MAIL ", "MAIL FROM:<", "MAIL FROM:<> SIZE=", "RCPT TO:<\""), rest]))
 }
