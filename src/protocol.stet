@@ -69,13 +69,25 @@ fn parse_recipient(argument: Str) -> Command {
   :recipient(parse_path(path) else return :invalid(:bad_recipient))
 }
 
-// Splits `FROM:<path> parameters` into the path and the parameters. A quoted name may have a `>` in
-// it, and no parameter that's known here does.
+// Splits `FROM:<path> parameters` into the path and the parameters.
 fn cut_path(argument: Str, keyword: Str) -> (Str, Str)? {
   if not argument.first_bytes(keyword.size).equals_no_case_ascii(keyword) { return none }
-  (path, rest) = (try argument[keyword.size..].trim_start().strip_prefix("<")).cut_last('>')
-  parameters = try rest
+  rest = try argument[keyword.size..].trim_start().strip_prefix("<")
+  end = try path_end(rest)
+  (path, parameters) = (rest[..end], rest[end + 1..])
   if parameters.is_empty() or parameters.starts_with(" ") { (path, parameters) } else { none }
+}
+
+// A quoted name may have a `>` in it, and so may a parameter. So a path ends at the first one that
+// leaves it good, and a bad path at the last.
+fn path_end(text: Str) -> Int? {
+  for at in 0..text.size {
+    if text.bytes[at..].starts_with("> ") and (at == 0 or parse_path(text[..at]) is not none) {
+      return at
+    }
+  }
+
+  text.find_last('>')
 }
 
 // A path may begin with a route, as in @relay.test:ann@x.test, which is ignored (RFC 5321,
