@@ -1,7 +1,7 @@
 # Notes
 
 ## Open questions about the spec
-- **Which copy does a stand-in get if the message is addressed to them too?** Rule 4 allows only one, and here it's their own. So it has their own X-Original-To, may get their notice, and goes on to their own stand-in. The alternative is to treat it as the away owner's mail, which would cost them all three.
+- **Should an outbox whose new/, cur/ or tmp/ is a link refuse notices, as a mailbox refuses mail?** Here it still takes them if the link stays inside the outbox, and only its sweep is skipped. Refusing would stop every notice until the link is removed.
 
 ## Rules that must always hold
 1. Every accepted recipient gets exactly one final reply, in the order they were accepted, and it's about that recipient's own mailbox.
@@ -73,7 +73,7 @@
 - It gets no notice from the stand-in, and goes no further if they're away too.
 - If it doesn't fit or can't be written, that's logged with both owners' names. It isn't tried again, has no reply of its own and changes no reply.
 - Someone who stands in for several of a message's owners gets one copy, with the X-Original-To of the first whose own was stored.
-- A stand-in who is a recipient too gets only their own copy. If that's refused, it's logged as above, and their own reply tells the gateway.
+- A stand-in who is a recipient too gets only their own copy, with their own X-Original-To, notice and stand-in. If that's refused, it's logged as above, and their own reply tells the gateway.
 - Stand-ins' copies are written after all the recipients' own, in what's left of the 9 minutes, and all start within two thirds of that. The final replies wait for them, which is minutes if a stand-in's mailbox hangs.
 - The server doesn't start if a `stand_in` isn't an address, leads to no owner or leads back to its own owner, even if the time away is over. A null means no stand-in. An alias or a tag there only says who it is, and two owners may stand in for each other.
 
@@ -81,4 +81,8 @@
 - After a crash, mail may arrive twice, but is never lost. An away notice may be lost, but is never repeated. The same goes for a disk that fails at the last step: a copy may be stored and still get 451, and a notice may start its quiet period and never reach the outbox.
 - Rule 3 doesn't cover a disk that hangs in the system call that renames a message, or in a write under `--data`. The whole server then waits, since Stet makes those calls on the main thread.
 - These robots get a notice if their header has no mark: root@, noreply2@, one that's named only in Sender, and mail with a sender whose header says `Return-Path: <>`.
+- A forged SRS sender can use up the notice of the person that it names. Nothing is logged when an owner's 100,000 senders are used up.
+- A tag can pick a folder such as Sent Items or Sent Messages, since only Sent, Drafts and Trash are kept from it.
+- Mail that someone moves into the real tmp/ of a Maildir with no links, and leaves under the name that this server gave it, can't be told from a draft.
+- If a link is made just as a copy is being written, the draft and its folders may be made behind it. The draft is then removed, and the copy gets 451.
 - If a new config changes which owner an address leads to, that address counts as another sender, and may get a second notice.

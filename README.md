@@ -43,6 +43,7 @@ The final replies are below. Ann has one copy in mail/ann@example.org/new, and h
 - **There's no sign-in or TLS,** so listen only where nobody but the gateway can connect.
 - **The outbox is a Maildir** for another program to empty. It should send each file in new/ to the address in To, with an empty envelope sender, and then remove it.
 - **Files are private** to the user who runs the server, so run mail readers as that user. `--data` holds the record of who has had a notice.
+- **A mailbox can't be a link,** and nor can its new/, cur/ or tmp/. Its mail gets 451 until the link is removed. `--mail`, `--outbox` and `--data` themselves may be links.
 - `--hostname` sets the name in greetings and headers. `--max-message-bytes` is 50 MiB by default, and a message may have 1,000 recipients.
 - Each connection is allowed twice the message limit in memory, and the server takes only as many as fit. On a small machine, lower the limit.
 - A mailbox with a quota is measured at each delivery. For 200,000 messages, that took 0.4 s with `,S=` in their names and 1.9 s without, on a machine where Python adds up their sizes in 0.6 s.
@@ -139,7 +140,7 @@ The limits of rules:
 The numbers are those of the rules in NOTES.md. Each part says what's proved, and then what's only tested. These gaps apply to all of them:
 - The proofs are about calls that don't panic, and take Stet's libraries at their word.
 - **Reading and writing text is only tested.** That's commands, addresses, the message and its header, and the wording of replies, added headers, notices and the log.
-- **What a path leads to on the disk is only tested.** Where a proof says "the owner's mailbox", it means that path. If it's a link to another owner's mailbox, the mail goes there (see REVIEWS.md).
+- **What a path leads to on the disk is only tested.** Where a proof says "the owner's mailbox", it means that path.
 - **Nothing about how long things take is proved.** That a hung mailbox doesn't cost the others their copies is only tested. A hang while renaming a message, or in a write under `--data`, stops the whole server until it ends.
 
 **Replies (1, 3).** During a message, RCPT accepts any address that leads to an owner, up to 1,000. Unless the connection fails, each accepted recipient gets one final reply, in order. It tells what became of that owner's own copy, or that the message was too large. An error in one copy isn't passed on to the others.
@@ -147,8 +148,11 @@ The numbers are those of the rules in NOTES.md. Each part says what's proved, an
 
 **Copies (2, 4, 5).** Each owner who is a recipient is tried once, and gets at most one copy. They get a 250 only after it has been moved into new/, in their mailbox or one of its folders, and the move has been synced. It's written only if it fits in their quota beside the mailbox's measured size, and is refused for space only if it doesn't.
 - Writing the file's bytes, and making a new mailbox or folder survive a power failure, are only tested.
-- So are measuring a mailbox and taking turns at it. A reader who moves many messages meanwhile can spoil the measurement.
+- So are measuring a mailbox, sharing its files' sizes and taking turns at it. A reader who moves many messages meanwhile can spoil the measurement.
 - A 451 doesn't prove that there's no copy, since one may run out of time just as it's stored.
+
+**Links (13, 14).** A copy is stored, or refused for space, only after the disk has said during that delivery that neither the mailbox nor its own new/, cur/ or tmp/ is a link.
+- Refusing a link that's made partway through a delivery is only tested. So is everything about the sweep for old drafts.
 
 **Filing (8, 9, 10).** The first rule that matches, of the owner's own and then everyone's, gives the folder and says whether a notice is allowed. Nobody else's rules count. Filing changes neither the copy nor its quota. The inbox is used instead only if the rule's folder couldn't be made or written in, and never as well. The only folder that a delivery may make in a mailbox is the deciding rule's, with its new/, cur/ and tmp/.
 - Reading a condition's value from the config, refusing a bad rule and which folder a tag picks are only tested. So are telling a hang from a broken folder, refusing a folder that's a link, and that a folder's path stays inside the mailbox.
@@ -176,8 +180,10 @@ The numbers are those of the rules in NOTES.md. Each part says what's proved, an
 - Simulations crash the server, cut the power, fill or hang the disk and race clients, and check that confirmed mail is kept whole, that quotas hold and that no notice is repeated.
 - A mailbox or the outbox is hung after each sync of a delivery, and up to 996 of a message's mailboxes at once. A mailbox is measured with links and strays in it, and while a reader moves a message.
 - A folder and each of its parts is replaced by a file, three kinds of link and a read-only folder. Filing is also hung, raced, and put through crashes and power cuts.
+- A mailbox, a folder and each of their parts and the outbox's is replaced by links of many kinds, to see what the sweep removes. A mailbox's links are also made before and during a delivery.
+- The lookups of a mailbox's files are counted, and a reader changes those files while deliveries wait.
 - Stand-ins' copies are raced, and put through crashes, power cuts and a shutdown, with up to 999 of their mailboxes hung.
-- test/run.py drives the built server at its largest sizes, with 100,000 rules and with 1,000 stand-ins.
+- test/run.py drives the built server at its largest sizes, with 100,000 rules, with 1,000 stand-ins and with 20 clients at once for a mailbox of 200,000 messages.
 
 A scene can't hang the removal of a draft, so that was only tried by hand.
 

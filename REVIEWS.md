@@ -1,4 +1,5 @@
 # Reviews
+The three bugs below have since been fixed, and so have the old BATV form and the folded Subject. The owner has left the other points as they are, as limits that NOTES.md and README.md state.
 
 ## 2027-01-06, of 05fc6df
 Two bugs were found, both on the built server. Neither is new with stand-ins.
