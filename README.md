@@ -180,7 +180,7 @@ The numbers are those of the rules in NOTES.md. Each part says what's proved, an
 - Simulations crash the server, cut the power, fill or hang the disk and race clients, and check that confirmed mail is kept whole, that quotas hold and that no notice is repeated.
 - A mailbox or the outbox is hung after each sync of a delivery, and up to 996 of a message's mailboxes at once. A mailbox is measured with links and strays in it, and while a reader moves a message.
 - A folder and each of its parts is replaced by a file, three kinds of link and a read-only folder. Filing is also hung, raced, and put through crashes and power cuts.
-- A mailbox, a folder and each of their parts and the outbox's is replaced by links of many kinds, to see what the sweep removes. A mailbox's links are also made before and during a delivery.
+- Links of many kinds are put in place of a mailbox, a folder and every new/, cur/ and tmp/, to see what the sweep removes. A mailbox's links are also made before and during a delivery.
 - The lookups of a mailbox's files are counted, and a reader changes those files while deliveries wait.
 - Stand-ins' copies are raced, and put through crashes, power cuts and a shutdown, with up to 999 of their mailboxes hung.
 - test/run.py drives the built server at its largest sizes, with 100,000 rules, with 1,000 stand-ins and with 20 clients at once for a mailbox of 200,000 messages.
