@@ -1,8 +1,5 @@
 # Notes
 
-## Open questions about the spec
-- **Should an outbox whose new/, cur/ or tmp/ is a link refuse notices, as a mailbox refuses mail?** Here it still takes them if the link stays inside the outbox, and only its sweep is skipped. Refusing would stop every notice until the link is removed.
-
 ## Rules that must always hold
 1. Every accepted recipient gets exactly one final reply, in the order they were accepted, and it's about that recipient's own mailbox.
 2. Mail that was confirmed is in the mailbox, whole, even after a power failure. Nobody sees half a message.
@@ -64,6 +61,7 @@
 - A quiet period is seven days unless the owner's settings say otherwise. It runs from the last notice, even into the owner's next time away. Setting the clock back lengthens it.
 - A notice is remembered for a year. An owner who has answered 100,000 senders in that time answers no new ones until some are forgotten.
 - A notice that can't be written is logged, and isn't tried again until the sender's next message. If only its move into new/ failed, that's after the quiet period.
+- The outbox still takes notices through a linked new/, cur/ or tmp/ that stays inside it, and only its sweep is skipped.
 - A connection's next command waits for the last message's notices, which is minutes if the outbox hangs.
 
 ### Stand-ins
