@@ -1,6 +1,5 @@
-import server/scenarios { run_command }
-import ./main
-import ./scenes { arguments }
+import server/scenarios
+import ./scenes { refusal_to_start }
 
 with scenarios
 
@@ -117,15 +116,7 @@ fn complaint(bobs: Str, everyones: Str = "") -> Text {
       'aliases': \{'sales@x.test': 'ann@x.test', 'bob+old@x.test': 'ann@x.test'},
       'rules': [{everyones}]}
     """
-  var said = ""
-  text = settings.replace("'", `"`)
-  scenarios.run(main.main, autostart: false, files: [("config.json", text)], () => {
-    outcome = run_command(arguments.join(" "))
-    expect outcome.exit_code == 2
-    said = outcome.stderr
-  })
-
-  said
+  refusal_to_start(settings.replace("'", `"`))
 }
 
 test "a bad rule stops the server, which says which one it is and why" {

@@ -5,8 +5,7 @@ import tasks
 import server/scenarios {
   checkpoint, main_host, power_loss, read_file, set_disk_fault, start, wait, write_file,
 }
-import ./main
-import ./scenes { arguments, codes, files_in, inbox, places, post }
+import ./scenes { files_in, inbox, letter, mail, notices, places, with_server }
 
 with scenarios
 
@@ -28,21 +27,7 @@ const owners = `
   }
   `
 
-fn with_server(scenario: fn()) {
-  scenarios.run(main.main, settings: arguments, files: [("config.json", owners)], scenario)
-}
-
-fn letter(fields: Str, from: Str = "zed@y.test") -> Text {
-  "From: {from}\nTo: ann@x.test\n{fields}\nHi\n"
-}
-
 const spam = letter("X-Spam: Yes\n")
-
-fn mail(message: Str, to: [Str] = ["ann@x.test"], connection: Str = "gateway") -> Text {
-  codes(post("zed@y.test", to, message, connection))
-}
-
-fn notices() -> Int { files_in("outbox/new").size }
 
 fn has_folder(path: Str) -> Bool { main_host().edit_disk(disk => disk.is_folder("mail/{path}")) }
 
@@ -54,22 +39,22 @@ test "spam is filed for everyone whose own rules don't take it, and gets no noti
     ("Bank <info@BANK.test>", "ann/new"),
     ("info@mail.bank.test", "ann/.Junk/new"),
   )
-  with_server(() => {
+  with_server(owners, () => {
     marks = "X-Spam-Flag: NO\nX-Spam-Status: Yes, score=9\n"
     expect mail(letter(marks, from), ["sales@x.test", "bob@x.test"]) == "250 250"
-    expect places() == [anns, "bob/.Junk/new"] and notices() == 0
+    expect places() == [anns, "bob/.Junk/new"] and notices().is_empty()
   })
 }
 
 test "mail that the gateway found clean is in the inbox, and gets a notice" {
-  with_server(() => {
+  with_server(owners, () => {
     expect mail(letter("X-Spam-Status: No, tests=BAYES_00\n")) == "250"
-    expect places() == ["ann/new"] and notices() == 1
+    expect places() == ["ann/new"] and notices().size == 1
   })
 }
 
 test "a list's folder is made when it's first needed, as a whole Maildir" {
-  with_server(() => {
+  with_server(owners, () => {
     expect mail(letter("List-Id: \"go.lists.test\" <ago.lists.test>\n")) == "250"
     expect places() == ["ann/new"] and not has_folder("ann@x.test/.Lists.Go")
 
@@ -82,9 +67,9 @@ test "a list's folder is made when it's first needed, as a whole Maildir" {
 test "a rule reads the author's address and the decoded subject, and filed mail gets a notice" {
   (from, place) =
     each(("Kim <kim+work@y.test>", "ann/.Bills/new"), (`"kim@y.test" <zed@y.test>`, "ann/new"))
-  with_server(() => {
+  with_server(owners, () => {
     expect mail(letter("Subject: Your =?iso-8859-1?q?M=E4rz_BILL?=\n", from)) == "250"
-    expect places() == [place] and notices() == 1
+    expect places() == [place] and notices().size == 1
   })
 }
 
@@ -97,7 +82,7 @@ test "a subject matches however it's folded, and is stored as it came" {
     ("bigbill", "ann/new"),
     ("tax dues", "ann/new"),
   )
-  with_server(() => {
+  with_server(owners, () => {
     message = letter("Subject: {subject}\n")
     expect mail(message) == "250" and places() == [place]
     expect files_in("mail")[0].ends_with(message)
@@ -106,8 +91,8 @@ test "a subject matches however it's folded, and is stored as it came" {
 
 test "a rule with no conditions takes all its owner's mail, and nobody else's" {
   text = owners.replace("1000}", `1000, "rules": [{"folder": "All mail"}]}`)
-  scenarios.run(main.main, settings: arguments, files: [("config.json", text)], () => {
-    for message in [letter(""), spam] {
+  with_server(text, () => {
+    for message in [letter(), spam] {
       expect mail(message, ["bob@x.test", "ann@x.test"]) == "250 250"
     }
 
@@ -117,7 +102,7 @@ test "a rule with no conditions takes all its owner's mail, and nobody else's" {
 
 test "filed mail counts toward the quota, and makes no folder if it doesn't fit" {
   // Bob's trace headers take 160 bytes.
-  with_server(() => {
+  with_server(owners, () => {
     expect mail("X-Spam: Yes\n\n{"x".repeat(1_001 - 174)}\n", ["bob@x.test"]) == "552"
     expect not has_folder("bob@x.test/.Junk")
 
@@ -130,7 +115,7 @@ test "filed mail counts toward the quota, and makes no folder if it doesn't fit"
 }
 
 test "messages that arrive at once all go in the folder that they race to make" {
-  with_server(() => {
+  with_server(owners, () => {
     replies = simulate(only: [], () => {
       tasks.map_index(3, i => mail(spam, connection: "gateway-{i}"))
     })
@@ -152,46 +137,46 @@ fn names_in(owner: Str) -> List<Text> {
 }
 
 test "a tag picks a folder only for an owner who files by tag" {
-  with_server(() => {
+  with_server(owners, () => {
     make_folders("ann", [".Shop", ".Sent"])
     make_folders("bob", [".Shop"])
-    expect mail(letter(""), ["ann+none@x.test", "ann+SHOP@x.test", "bob+shop@x.test"])
+    expect mail(letter(), ["ann+none@x.test", "ann+SHOP@x.test", "bob+shop@x.test"])
       == "250 250 250"
-    expect places() == ["ann/.Shop/new", "bob/new"] and notices() == 1
+    expect places() == ["ann/.Shop/new", "bob/new"] and notices().size == 1
   })
 }
 
 test "a tag makes no folder, and picks neither a special one nor a link or a file" {
   tags = ["sent", "none", ".", "./bob", "..", "shop+a", "shop/", "", "link", "file", "junk"]
-  with_server(() => {
+  with_server(owners, () => {
     make_folders("ann", [".Shop", ".Sent"])
     write_file("mail/ann@x.test/.File", "")
     main_host().run_function(() => file_details.make_symlink(".Shop", "mail/ann@x.test/.Link"))
 
-    for tag in tags { expect mail(letter(""), ["ann+{tag}@x.test"]) == "250" }
+    for tag in tags { expect mail(letter(), ["ann+{tag}@x.test"]) == "250" }
     expect places() == List.filled<Text>(tags.size, "ann/new")
     expect names_in("ann") == [".File", ".Link", ".Sent", ".Shop", "cur", "new", "tmp"]
   })
 }
 
 test "a rule comes before a tag, and someone else's tag doesn't count" {
-  with_server(() => {
+  with_server(owners, () => {
     make_folders("ann", [".Shop"])
     expect mail(spam, ["ann+shop@x.test"]) == "250"
-    expect mail(letter("", "info@bank.test"), ["ann+shop@x.test"]) == "250"
-    expect mail(letter(""), ["bob+shop@x.test", "ann@x.test"]) == "250 250"
-    expect mail(letter(""), ["orders+shop@x.test"]) == "250"
+    expect mail(letter(from: "info@bank.test"), ["ann+shop@x.test"]) == "250"
+    expect mail(letter(), ["bob+shop@x.test", "ann@x.test"]) == "250 250"
+    expect mail(letter(), ["orders+shop@x.test"]) == "250"
     expect places() == ["ann/.Junk/new", "ann/.Shop/new", "ann/new", "ann/new", "bob/new"]
   })
 }
 
 test "a tag doesn't bring back a folder that's removed during the delivery" {
-  with_server(() => {
+  with_server(owners, () => {
     make_folders("ann", [".Shop"])
     since = checkpoint()
     set_disk_fault(:slow(2s))
     (reply, _) = tasks.all(
-      () => mail(letter(""), ["ann+shop@x.test"]),
+      () => mail(letter(), ["ann+shop@x.test"]),
       () => {
         wait(1s)
         main_host().run_function(() => io.remove("mail/ann@x.test/.Shop", durable: false))
@@ -205,30 +190,30 @@ test "a tag doesn't bring back a folder that's removed during the delivery" {
 // ## Notices
 
 test "a rule that forbids a notice starts no quiet period" {
-  with_server(() => {
-    expect mail(letter(""), ["ann@x.test", "bob@x.test", "SALES+eu@x.test"]) == "250 250 250"
-    expect places() == ["ann/.Sales/new", "bob/new"] and notices() == 0
+  with_server(owners, () => {
+    expect mail(letter(), ["ann@x.test", "bob@x.test", "SALES+eu@x.test"]) == "250 250 250"
+    expect places() == ["ann/.Sales/new", "bob/new"] and notices().is_empty()
     expect files_in("mail/ann@x.test") is [filed] and filed.contains("X-Original-To: ann@x.test\n")
 
-    expect mail(letter(""), ["orders@x.test"]) == "250"
-    expect inbox("ann").size == 1 and notices() == 1
+    expect mail(letter(), ["orders@x.test"]) == "250"
+    expect inbox("ann").size == 1 and notices().size == 1
   })
 }
 
 test "a rule forbids a notice even if its folder is broken" {
-  with_server(() => {
+  with_server(owners, () => {
     write_file("mail/ann@x.test/.Sales", "not a folder")
-    expect mail(letter(""), ["sales@x.test"]) == "250"
-    expect places() == ["ann/new"] and notices() == 0
+    expect mail(letter(), ["sales@x.test"]) == "250"
+    expect places() == ["ann/new"] and notices().is_empty()
   })
 }
 
 test "only the rule that decides can forbid a notice, and only for its own copy" {
   text = owners.replace("1000}", `1000, "away": {"text": "Bob is away"}}`)
   (from, count) = each(("zed@y.test", 1), ("info@bank.test", 2))
-  scenarios.run(main.main, settings: arguments, files: [("config.json", text)], () => {
+  with_server(text, () => {
     expect mail(letter("Cc: bob@x.test\n", from), ["sales@x.test", "bob@x.test"]) == "250 250"
-    expect notices() == count and files_in("outbox/new").any(it => it.contains("Bob is away"))
+    expect notices().size == count and notices().any(it => it.contains("Bob is away"))
   })
 }
 
@@ -248,7 +233,7 @@ fn Obstacle.put(self, path: Path) {
 
 test "whatever is in the way of a folder, that's logged and the copy is in the inbox" {
   (part, obstacle) = (each("", "new", "cur", "tmp"), each(Obstacle.all))
-  with_server(() => {
+  with_server(owners, () => {
     main_host().run_function(() => {
       io.make_folders("mail/bob@x.test")
       if part.is_empty() {
@@ -273,7 +258,7 @@ test "whatever is in the way of a folder, that's logged and the copy is in the i
 }
 
 test "a folder whose new/ is on another disk can't be written in" {
-  with_server(() => {
+  with_server(owners, () => {
     main_host().run_function(() => io.make_folders("mail/ann@x.test/.Junk/new"))
     main_host().edit_disk(disk => disk.mount("mail/ann@x.test/.Junk/new"))
     since = checkpoint()
@@ -282,16 +267,16 @@ test "a folder whose new/ is on another disk can't be written in" {
 }
 
 test "a broken mailbox gets the same reply, whether or not its mail is filed" {
-  with_server(() => {
+  with_server(owners, () => {
     write_file("mail/ann@x.test/{each("new", "cur", "tmp")}", "not a folder")
-    expect mail(letter("")) == "451" and mail(spam) == "451" and places().is_empty()
+    expect mail(letter()) == "451" and mail(spam) == "451" and places().is_empty()
   })
 }
 
 // Syncs take a second each, so this tries a hang before each of them but the first.
 test "a folder whose disk hangs gives 451, and the inbox isn't tried" {
   seconds = each(0..5)
-  with_server(() => {
+  with_server(owners, () => {
     write_file("mail/ann@x.test/.Junk/index", "")
     since = checkpoint()
     set_disk_fault(:slow(1s))
@@ -301,7 +286,7 @@ test "a folder whose disk hangs gives 451, and the inbox isn't tried" {
         wait(1s * seconds + 500ms)
         set_disk_fault(:stalled("mail/ann@x.test/.Junk"), optional: true)
         wait(5s)
-        expect mail(letter(""), ["bob@x.test"], "other") == "250"
+        expect mail(letter(), ["bob@x.test"], "other") == "250"
       },
     )
     set_disk_fault(:ok)
@@ -311,7 +296,7 @@ test "a folder whose disk hangs gives 451, and the inbox isn't tried" {
 }
 
 test "a disk that fails at the last step gives 451, and the inbox isn't tried" {
-  with_server(() => {
+  with_server(owners, () => {
     expect mail(spam) == "250"
     since = checkpoint()
     set_disk_fault(:error_after(4))  // The mailbox and the folder take two syncs each.
@@ -322,7 +307,7 @@ test "a disk that fails at the last step gives 451, and the inbox isn't tried" {
 
 // This runs many times, with a crash, a power loss, a full disk or a failed sync at each step.
 test "whatever fails, confirmed mail is kept whole, and never in both the folder and the inbox" {
-  with_server(() => {
+  with_server(owners, () => {
     reply = simulate(() => mail(spam))
     expect mail("X-Spam: Yes\n\nLater\n") == "250"
     power_loss()

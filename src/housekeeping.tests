@@ -1,17 +1,13 @@
 import file_details
 import server/scenarios { day, kill, main_host, move_clock, start, stored_rows, wait, write_file }
-import ./main
-import ./scenes { arguments, codes, paths_in, post }
+import ./scenes { codes, paths_in, post, with_server }
 
 with scenarios
 
-fn with_server(scenario: fn()) {
-  owners = `{"owners": [{"address": "ann@x.test", "away": {"text": "Away"}}]}`
-  scenarios.run(main.main, settings: arguments, files: [("config.json", owners)], scenario)
-}
+const owners = `{"owners": [{"address": "ann@x.test", "away": {"text": "Away"}}]}`
 
 test "a notice is forgotten after a year" {
-  with_server(() => {
+  with_server(owners, () => {
     for sender in ["old@y.test", "new@y.test"] {
       expect codes(post(sender, ["ann@x.test"], "To: ann@x.test\n")) == "250"
       move_clock(day * 200)
@@ -23,7 +19,7 @@ test "a notice is forgotten after a year" {
 }
 
 test "only this server's old drafts are removed" {
-  with_server(() => {
+  with_server(owners, () => {
     kill()
     now = Clock.now().seconds()
     kept = ["mail/ann@x.test/tmp/{now}.R1.lmtpd,S=1", "mail/ann@x.test/tmp/1.other,S=1"]
@@ -37,7 +33,7 @@ test "only this server's old drafts are removed" {
 }
 
 test "old drafts are removed from folders too, past any that's broken, and not through a link" {
-  with_server(() => {
+  with_server(owners, () => {
     kept = [".A/tmp", ".B/tmp/1.R1.lmtpd,S=1", "other/tmp/1.R1.lmtpd,S=1"].map(
       it => "mail/ann@x.test/{it}"
     )

@@ -5,8 +5,7 @@ import tasks
 import server/scenarios {
   checkpoint, kill, main_host, move_clock, set_disk_fault, start, wait, write_file,
 }
-import ./main
-import ./scenes { arguments, codes, files_in, inbox, paths_in, places, post }
+import ./scenes { inbox, letter, mail, notices, paths_in, places, with_server }
 
 with scenarios
 
@@ -20,14 +19,6 @@ const owners = `
     "rules": [{"subject": "bill", "folder": "Bills"}]
   }
   `
-
-fn with_server(scenario: fn()) {
-  scenarios.run(main.main, settings: arguments, files: [("config.json", owners)], scenario)
-}
-
-fn mail(to: [Str], fields: Str = "") -> Text {
-  codes(post("zed@y.test", to, "From: zed@y.test\nTo: ann@x.test\n{fields}\nHi\n"))
-}
 
 // Puts a link in place of whatever is at `path`.
 fn link(path: Path, target: Path) {
@@ -47,20 +38,20 @@ fn sweep_after(time: Duration) {
 // ## The sweep for old drafts
 
 test "old mail and notices stay if tmp/ is a link to new/, and an old draft elsewhere goes" {
-  with_server(() => {
-    expect mail(["ann@x.test"]) == "250"
+  with_server(owners, () => {
+    expect mail(letter()) == "250"
     link("mail/bob@x.test/tmp", "new")
     link("outbox/tmp", "new")
     write_file(paths_in("mail/bob@x.test/new")[0].replace("bob@x.test/new", "ann@x.test/tmp"), "x")
 
     sweep_after(37h)
-    expect places() == ["ann/new", "bob/new"] and files_in("outbox/new").size == 1
+    expect places() == ["ann/new", "bob/new"] and notices().size == 1
   })
 }
 
 test "old mail stays if new/ is a link to tmp/" {
-  with_server(() => {
-    expect mail(["bob@x.test"]) == "250"
+  with_server(owners, () => {
+    expect mail(letter(), ["bob@x.test"]) == "250"
     main_host().run_function(() => io.rename("mail/bob@x.test/new", "mail/bob@x.test/tmp"))
     link("mail/bob@x.test/new", "tmp")
 
@@ -96,7 +87,7 @@ fn expect_sweep_to_spare(linked: Path) {
 test "whichever part of a Maildir is a link, and wherever it leads, only the others are swept" {
   (folder, part) = (each(maildirs), each("new", "cur", "tmp"))
   target: Path = each("new", "cur", "tmp", "store", "gone", "../new", "/here/mail/bob@x.test/new")
-  with_server(() => {
+  with_server(owners, () => {
     fill_maildirs()
     link("{folder}/{part}", target)
     expect_sweep_to_spare(folder)
@@ -106,7 +97,7 @@ test "whichever part of a Maildir is a link, and wherever it leads, only the oth
 test "a mailbox or a folder that's a link isn't swept" {
   folder: Path = each("mail/ann@x.test", "mail/ann@x.test/.A")
   target: Path = each("moved", "../moved", "/here/mail/moved")
-  with_server(() => {
+  with_server(owners, () => {
     fill_maildirs()
     main_host().run_function(() => io.rename(folder, "mail/moved"))
     link(folder, target)
@@ -115,7 +106,7 @@ test "a mailbox or a folder that's a link isn't swept" {
 }
 
 test "mail that a reader moved through a link into another Maildir's tmp/ stays" {
-  with_server(() => {
+  with_server(owners, () => {
     write_file("mail/ann@x.test/tmp/{old_name}:2,{each("", "S")}", "x")
     sweep_after(0s)
     expect places() == ["ann/tmp"]
@@ -132,34 +123,34 @@ fn everything_in(folder: Path) -> List<Text> {
 
 test "a mailbox that's a link to another gets neither its own mail nor a stand-in's copy" {
   target: Path = each("eve@x.test", "/here/mail/eve@x.test")
-  with_server(() => {
+  with_server(owners, () => {
     make_folder("mail/eve@x.test/new")
     link("mail/bob@x.test", target)
     since = checkpoint()
-    expect mail(["bob@x.test", "eve@x.test"]) == "451 250"
+    expect mail(letter(), ["bob@x.test", "eve@x.test"]) == "451 250"
     expect since.was_logged(`can't deliver to "bob@x.test"`)
     expect inbox("eve") is [own] and own.contains("Delivered-To: eve@x.test\n")
 
-    expect mail(["ann@x.test"]) == "250" and places() == ["ann/new", "eve/new"]
+    expect mail(letter()) == "250" and places() == ["ann/new", "eve/new"]
     expect since.was_logged(`the mail of "ann@x.test" to the stand-in "bob@x.test"`)
   })
 }
 
 test "a linked new/, cur/ or tmp/ gets 451 until the link is removed" {
   (owner, part) = (each("bob@x.test", "ann@x.test"), each("new", "cur", "tmp"))
-  with_server(() => {
+  with_server(owners, () => {
     make_folder("mail/{owner}/store")
     link("mail/{owner}/{part}", "store")
-    expect mail([owner]) == "451" and places().is_empty()
+    expect mail(letter(), [owner]) == "451" and places().is_empty()
 
     main_host().run_function(() => io.remove("mail/{owner}/{part}"))
-    expect mail([owner]) == "250"
+    expect mail(letter(), [owner]) == "250"
   })
 }
 
 test "--mail, --outbox and --data may be links, and are still swept" {
   moves: List<(Path, Path)> = [("mail", "real/mail"), ("outbox", "real/outbox"), ("data", "record")]
-  with_server(() => {
+  with_server(owners, () => {
     kill()
     make_folder("real")
     for (path, target) in moves {
@@ -170,7 +161,7 @@ test "--mail, --outbox and --data may be links, and are still swept" {
     for folder in ["mail/ann@x.test", "outbox"] { write_file("real/{folder}/tmp/{old_name}", "x") }
     start([])
     wait(1s)
-    expect mail(["ann@x.test"]) == "250"
+    expect mail(letter()) == "250"
     expect paths_in("real").map(path => copy path.cut_last('/').0).sorted()
       == ["real/mail/ann@x.test/new", "real/mail/bob@x.test/new", "real/outbox/new"]
   })
@@ -190,7 +181,7 @@ test "wherever a mailbox's link is and leads, its mail gets 451 and nothing is w
     "/here/mail/store",
     "/here/outbox",
   )
-  with_server(() => {
+  with_server(owners, () => {
     mailbox: Path = "mail/{owner}@x.test"
     for name in ["new", "tmp", "store"] { make_folder("{mailbox}/{name}") }
     write_file("{mailbox}/.Bills/new/1.a.b", "x".repeat(1_000))
@@ -200,7 +191,7 @@ test "wherever a mailbox's link is and leads, its mail gets 451 and nothing is w
     before = everything_in("mail")
     for (tag, fields) in [("", ""), ("+bills", ""), ("", "Subject: bill\n")] {
       since = checkpoint()
-      expect mail(["{owner}{tag}@x.test"], fields) == "451"
+      expect mail(letter(fields), ["{owner}{tag}@x.test"]) == "451"
       expect since.was_logged("can't deliver to \"{owner}@x.test\"")
     }
 
@@ -216,12 +207,12 @@ test "a link that's made during a delivery doesn't get the mail" {
     ("Subject: bill\n", each(0..4))
   }
 
-  with_server(() => {
-    expect mail(["eve@x.test"], fields) == "250"
+  with_server(owners, () => {
+    expect mail(letter(fields), ["eve@x.test"]) == "250"
     before = places()
     set_disk_fault(:slow(1s))
     (reply, _) = tasks.all(
-      () => mail(["bob@x.test"], fields),
+      () => mail(letter(fields), ["bob@x.test"]),
       () => {
         wait(1s * seconds + 500ms)
         link("mail/bob@x.test", "eve@x.test")
@@ -232,12 +223,12 @@ test "a link that's made during a delivery doesn't get the mail" {
 }
 
 test "nothing is written through a link that's made while the mailbox is measured" {
-  with_server(() => {
+  with_server(owners, () => {
     make_folder("mail/bob@x.test/store")
     write_file("mail/bob@x.test/cur/1.a.b", "")
     set_disk_fault(:stalled("mail/bob@x.test/cur/1.a.b"))
     (reply, _) = tasks.all(
-      () => mail(["bob@x.test"]),
+      () => mail(letter(), ["bob@x.test"]),
       () => {
         wait(1s)
         link("mail/bob@x.test/tmp", "store")

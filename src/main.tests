@@ -3,10 +3,12 @@ import file_details
 import io
 import tasks
 import server/scenarios {
-  checkpoint, close, main_host, power_loss, read_file, remove_file, run_command, send_sigterm,
-  set_disk_fault, start, wait, write_bytes, write_file,
+  checkpoint, close, main_host, power_loss, read_file, remove_file, send_sigterm, set_disk_fault,
+  start, wait, write_bytes, write_file,
 }
-import ./scenes { arguments, codes, files_in, inbox, paths_in, post, send, transaction }
+import ./scenes {
+  codes, files_in, inbox, letter, paths_in, post, refusal_to_start, send, transaction, with_server,
+}
 
 with scenarios
 
@@ -20,10 +22,6 @@ const owners = `
     "aliases": {"sales@x.test": "ann@x.test"}
   }
   `
-
-fn with_server(scenario: fn()) {
-  scenarios.run(main, settings: arguments, files: [("config.json", owners)], scenario)
-}
 
 // ## Starting
 
@@ -40,16 +38,13 @@ test "a bad config stops the server, which says why" {
     (with_away(`"subject": "a\nBcc: b"`), "must be one line"),
     (with_away(`"from": "2027-02-01T00:00:00Z", "until": "2027-01-01T00:00:00Z"`), "is away until"),
   )
-  scenarios.run(main, autostart: false, files: [("config.json", text)], () => {
-    outcome = run_command(arguments.join(" "))
-    expect outcome.exit_code == 2 and outcome.stderr.contains(reason)
-  })
+  expect refusal_to_start(text).contains(reason)
 }
 
 // ## Connections
 
 test "a client is greeted, and may pipeline its commands" {
-  with_server(() => {
+  with_server(owners, () => {
     expect send("a", "") == "220 mx.test LMTP ready\r\n"
     expect send("a", "LHLO gateway.test\r\n").starts_with("250-mx.test\r\n250-PIPELINING\r\n")
     expect codes(send("a", "NOOP\r\nEHLO a\r\nVRFY ann\r\nWHAT\r\nRSET\r\n"))
@@ -61,21 +56,21 @@ test "a client is greeted, and may pipeline its commands" {
 }
 
 test "a client that begins in another protocol is cut off" {
-  with_server(() => {
+  with_server(owners, () => {
     reply = write_bytes("a", "SET key\r\nLHLO a\r\n", 1s)
     expect codes(reply.bytes().utf8_lossy()) == "220 500" and reply.is_closed()
   })
 }
 
 test "a line that's too long closes the connection" {
-  with_server(() => {
+  with_server(owners, () => {
     reply = write_bytes("a", "NOOP {"x".repeat(5_000)}\r\nNOOP\r\n", 1s)
     expect codes(reply.bytes().utf8_lossy()) == "220 500" and reply.is_closed()
   })
 }
 
 test "a silent client is told that it timed out" {
-  with_server(() => {
+  with_server(owners, () => {
     expect codes(send("a", "LHLO a\r\n")) == "220 250"
     wait(5m)
     expect send("a", "") == "421 4.4.2 Timed out\r\n"
@@ -83,7 +78,7 @@ test "a silent client is told that it timed out" {
 }
 
 test "a shutdown doesn't wait for an idle client" {
-  with_server(() => {
+  with_server(owners, () => {
     expect codes(send("a", "LHLO a\r\n")) == "220 250"
     since = checkpoint()
     send_sigterm()
@@ -96,7 +91,7 @@ test "a shutdown doesn't wait for an idle client" {
 // ## Envelopes
 
 test "each recipient is accepted or refused by itself" {
-  with_server(() => {
+  with_server(owners, () => {
     expect codes(send("a", "LHLO a\r\nMAIL FROM:<>\r\n")) == "220 250 250"
     expect send("a", "RCPT TO:<cy@x.test>\r\n") == "550 5.1.1 No such user here\r\n"
     expect codes(send("a", "RCPT TO:<Sales+a@x.test>\r\nRCPT TO:<>\r\nRCPT TO:<bob@x.test>\r\n"))
@@ -105,7 +100,7 @@ test "each recipient is accepted or refused by itself" {
 }
 
 test "commands have to come in order, and RSET or LHLO starts again" {
-  with_server(() => {
+  with_server(owners, () => {
     expect codes(send("a", "MAIL FROM:<>\r\nLHLO a\r\nRCPT TO:<ann@x.test>\r\n"))
       == "220 503 250 503"
     expect codes(send("a", "MAIL FROM:<>\r\nMAIL FROM:<>\r\n")) == "250 503"
@@ -115,7 +110,7 @@ test "commands have to come in order, and RSET or LHLO starts again" {
 }
 
 test "an unknown parameter with angle brackets isn't blamed on the address" {
-  with_server(() => {
+  with_server(owners, () => {
     expect codes(send("a", "LHLO a\r\n")) == "220 250"
     for (command, reply) in [
       ("MAIL FROM:<a@y.test> AUTH=<>", "555 5.5.4 Unknown parameter"),
@@ -130,7 +125,7 @@ test "an unknown parameter with angle brackets isn't blamed on the address" {
 }
 
 test "a declared size and the number of recipients are limited" {
-  with_server(() => {
+  with_server(owners, () => {
     expect send("a", "LHLO a\r\n").contains("250-SIZE 52428800\r\n")
     expect codes(send("a", "MAIL FROM:<> SIZE=52428801\r\nMAIL FROM:<> SIZE=52428800\r\n"))
       == "552 250"
@@ -141,10 +136,8 @@ test "a declared size and the number of recipients are limited" {
 
 // ## Delivery
 
-const letter = "Subject: Hello\n\nSee you soon.\n"
-
 test "a message is stored with its trace headers, and without the added dots" {
-  with_server(() => {
+  with_server(owners, () => {
     expect post("Zed@y.test", ["Sales+eu@x.test"], "Subject: Hi\n\n..hidden\n")
       == "250 2.0.0 <Sales+eu@x.test> Delivered"
     expect inbox("ann") == [
@@ -165,9 +158,9 @@ test "a message is stored with its trace headers, and without the added dots" {
 }
 
 test "every accepted recipient gets a reply in order, and each owner gets one copy" {
-  with_server(() => {
+  with_server(owners, () => {
     recipients = ["sales@x.test", "nobody@x.test", "bob@x.test", "ann+a@x.test", "bob@x.test"]
-    expect post("", recipients, letter).lines() == [
+    expect post("", recipients, letter()).lines() == [
       "250 2.0.0 <sales@x.test> Delivered",
       "250 2.0.0 <bob@x.test> Delivered",
       "250 2.0.0 <ann+a@x.test> Delivered",
@@ -179,28 +172,27 @@ test "every accepted recipient gets a reply in order, and each owner gets one co
 }
 
 test "DATA needs a recipient, and the next message starts with none" {
-  with_server(() => {
+  with_server(owners, () => {
     expect codes(
       send("a", "LHLO a\r\nDATA\r\nMAIL FROM:<>\r\nRCPT TO:<cy@x.test>\r\nDATA\r\nRSET\r\n")
     ) == "220 250 503 250 550 503 250"
-    both = transaction("", ["ann@x.test"], letter) + transaction("", ["bob@x.test"], letter)
+    both = transaction("", ["ann@x.test"], letter()) + transaction("", ["bob@x.test"], letter())
     expect codes(send("a", both)) == "250 250 354 250 250 250 354 250"
     expect inbox("ann").size == 1 and inbox("bob").size == 1
   })
 }
 
 test "a message that's too large is refused once for each recipient" {
-  limit = ["--max-message-bytes", "10"]
-  scenarios.run(main, settings: arguments[..] + limit, files: [("config.json", owners)], () => {
-    expect codes(post("", ["ann@x.test", "sales@x.test", "bob@x.test"], letter)) == "552 552 552"
+  with_server(owners, flags: ["--max-message-bytes", "10"], () => {
+    expect codes(post("", ["ann@x.test", "sales@x.test", "bob@x.test"], letter())) == "552 552 552"
     expect files_in("mail").is_empty()
     expect codes(post("", ["ann@x.test"], "123456789\n")) == "250"
   })
 }
 
 test "a message that's cut off isn't stored" {
-  with_server(() => {
-    unfinished = transaction("", ["ann@x.test"], letter).trim_suffix(".\r\n")
+  with_server(owners, () => {
+    unfinished = transaction("", ["ann@x.test"], letter()).trim_suffix(".\r\n")
     expect codes(send("a", "LHLO a\r\n{unfinished}")) == "220 250 250 250 354"
     close("a")
     wait(1m)
@@ -209,41 +201,41 @@ test "a message that's cut off isn't stored" {
 }
 
 test "a broken mailbox doesn't stop the others" {
-  with_server(() => {
+  with_server(owners, () => {
     write_file("mail/ann@x.test", "not a folder")
-    expect codes(post("", ["ann@x.test", "bob@x.test", "sales@x.test"], letter)) == "451 250 451"
+    expect codes(post("", ["ann@x.test", "bob@x.test", "sales@x.test"], letter())) == "451 250 451"
     expect inbox("bob").size == 1
   })
 }
 
 test "a bad disk asks the gateway to try again, and leaves nothing behind" {
-  with_server(() => {
-    expect codes(post("", ["ann@x.test"], letter)) == "250"
+  with_server(owners, () => {
+    expect codes(post("", ["ann@x.test"], letter())) == "250"
     set_disk_fault(each(:full, :error))
-    expect codes(post("", ["ann@x.test", "bob@x.test"], letter)) == "451 451"
+    expect codes(post("", ["ann@x.test", "bob@x.test"], letter())) == "451 451"
     expect files_in("mail").size == 1
 
     set_disk_fault(:ok)
-    expect codes(post("", ["ann@x.test", "bob@x.test"], letter)) == "250 250"
+    expect codes(post("", ["ann@x.test", "bob@x.test"], letter())) == "250 250"
   })
 }
 
 test "a mailbox whose disk hangs doesn't cost the others their copies or their replies" {
-  with_server(() => {
+  with_server(owners, () => {
     write_file("mail/kim@x.test/index", "")
     set_disk_fault(:stalled("mail/kim@x.test"))
     (replies, _) = tasks.all(
-      () => post("", ["kim@x.test", "ann@x.test"], letter),
+      () => post("", ["kim@x.test", "ann@x.test"], letter()),
       () => {
         wait(1s)
         expect inbox("ann").size == 1
-        expect codes(post("", ["bob@x.test"], letter, "other")) == "250"
+        expect codes(post("", ["bob@x.test"], letter(), "other")) == "250"
       },
     )
     expect codes(replies) == "451 250"
 
     set_disk_fault(:ok)
-    expect codes(post("", ["kim@x.test"], letter)) == "250" and inbox("kim").size == 1
+    expect codes(post("", ["kim@x.test"], letter())) == "250" and inbox("kim").size == 1
   })
 }
 
@@ -251,10 +243,10 @@ test "however many mailboxes hang, every reply comes before the gateway gives up
   addresses = List.filled_by(60, i => "user{i}@x.test")
   crowd =
     `{"owners": [` + addresses.map(address => "\{\"address\": \"{address}\"}").join(",") + "]}"
-  scenarios.run(main, settings: arguments, files: [("config.json", crowd)], () => {
+  with_server(crowd, () => {
     set_disk_fault(:stalled("mail"))
     since = checkpoint()
-    expect codes(post("", addresses.map(address => address[..]), letter))
+    expect codes(post("", addresses.map(address => address[..]), letter()))
       == addresses.map(_ => "451").join(" ")
     expect checkpoint().at - since.at < 600_000
   })
@@ -266,7 +258,7 @@ fn post_to_crowd(hangs: [Bool], check: fn(Text)) {
   addresses = List.filled_by(hangs.size, i => "user{i}@x.test")
   entries = addresses.map(address => "\{\"address\": \"{address}\", \"quota_bytes\": 1000}")
   crowd = `{"owners": [` + entries.join(",") + "]}"
-  scenarios.run(main, settings: arguments, files: [("config.json", crowd)], () => {
+  with_server(crowd, () => {
     write_file("stuck", "")
     main_host().run_function(() => {
       for i, address in addresses {
@@ -278,7 +270,7 @@ fn post_to_crowd(hangs: [Bool], check: fn(Text)) {
     })
 
     set_disk_fault(:stalled("stuck"), optional: true)
-    check(codes(post("", addresses.map(address => address[..]), letter)))
+    check(codes(post("", addresses.map(address => address[..]), letter())))
   })
 }
 
@@ -299,10 +291,10 @@ test "however many mailboxes hang, and wherever they are, every other owner gets
 }
 
 test "a shutdown waits for a delivery that has begun" {
-  with_server(() => {
+  with_server(owners, () => {
     set_disk_fault(:slow(3s))
     (replies, _) = tasks.all(
-      () => post("", ["ann@x.test"], letter),
+      () => post("", ["ann@x.test"], letter()),
       () => {
         wait(100ms)
         send_sigterm()
@@ -314,8 +306,8 @@ test "a shutdown waits for a delivery that has begun" {
 
 // This runs many times, with a crash, a power loss, a full disk or a failed sync at each step.
 test "whatever fails, confirmed mail is kept, and nobody sees half a message" {
-  with_server(() => {
-    replies = simulate(() => post("", ["ann@x.test", "bob@x.test", "sales@x.test"], letter))
+  with_server(owners, () => {
+    replies = simulate(() => post("", ["ann@x.test", "bob@x.test", "sales@x.test"], letter()))
     expect codes(post("", ["bob@x.test"], "Later\n")) == "250"
     power_loss()
     start([])
@@ -323,7 +315,7 @@ test "whatever fails, confirmed mail is kept, and nobody sees half a message" {
     expect inbox("bob").count(message => message.ends_with("Later\n")) == 1
     for name in ["ann", "bob"] {
       copies = inbox(name).filter(message => not message.ends_with("Later\n"))
-      expect copies.size <= 1 and copies.all(message => message.ends_with(letter))
+      expect copies.size <= 1 and copies.all(message => message.ends_with(letter()))
       if replies.contains("<{name}@x.test> Delivered") { expect copies.size == 1 }
     }
   })
@@ -339,7 +331,7 @@ fn post_to_kim(size: Int, connection: Str = "gateway") -> Text {
 }
 
 test "a mailbox can be filled to the last byte, and no further" {
-  with_server(() => {
+  with_server(owners, () => {
     expect post_to_kim(1_001) == "552"
     expect post_to_kim(600) == "250"
     expect post_to_kim(401) == "452"
@@ -349,14 +341,15 @@ test "a mailbox can be filled to the last byte, and no further" {
 }
 
 test "a full mailbox doesn't stop the others, and takes mail again once there's room" {
-  with_server(() => {
+  with_server(owners, () => {
     expect post_to_kim(1_000) == "250"
-    expect post("", ["ann@x.test", "kim@x.test", "bob@x.test", "kim+a@x.test"], letter).lines() == [
-      "250 2.0.0 <ann@x.test> Delivered",
-      "452 4.2.2 <kim@x.test> Mailbox is full",
-      "250 2.0.0 <bob@x.test> Delivered",
-      "452 4.2.2 <kim+a@x.test> Mailbox is full",
-    ]
+    expect post("", ["ann@x.test", "kim@x.test", "bob@x.test", "kim+a@x.test"], letter()).lines()
+      == [
+        "250 2.0.0 <ann@x.test> Delivered",
+        "452 4.2.2 <kim@x.test> Mailbox is full",
+        "250 2.0.0 <bob@x.test> Delivered",
+        "452 4.2.2 <kim+a@x.test> Mailbox is full",
+      ]
     expect inbox("ann").size == 1 and inbox("bob").size == 1 and inbox("kim").size == 1
 
     for path in paths_in("mail/kim@x.test/new") { remove_file(path) }
@@ -373,7 +366,7 @@ test "each owner's reply follows their own mailbox, wherever they are in the env
       {"address": "broken@x.test"}
     ]}
     `
-  scenarios.run(main, settings: arguments, files: [("config.json", mixed)], () => {
+  with_server(mixed, () => {
     for name in ["full", "roomy"] { write_file("mail/{name}@x.test/cur/1.a.b", "x".repeat(900)) }
     write_file("mail/broken@x.test", "not a folder")
 
@@ -384,7 +377,7 @@ test "each owner's reply follows their own mailbox, wherever they are in the env
       ("broken@x.test", "451"),
     ]
     for _ in 0..4 {
-      expect codes(post("", order.map(it => it.0), letter)) == order.map(it => it.1).join(" ")
+      expect codes(post("", order.map(it => it.0), letter())) == order.map(it => it.1).join(" ")
       order.push(order.remove(0))
     }
 
@@ -393,23 +386,23 @@ test "each owner's reply follows their own mailbox, wherever they are in the env
 }
 
 test "two addresses of one owner are charged once" {
-  with_server(() => {
+  with_server(owners, () => {
     expect codes(post("", ["kim@x.test", "kim+a@x.test"], message_of(1_000))) == "250 250"
   })
 }
 
 test "mail that was read or filed counts, and a reader's other files don't" {
-  with_server(() => {
+  with_server(owners, () => {
     write_file("mail/kim@x.test/cur/1.a.b:2,S", "x".repeat(100))
     write_file("mail/kim@x.test/.Sent/cur/2.a.b,S=200:2,S", "x".repeat(200))
-    for name in ["index", ".flags", "tmp/3.a.b"] { write_file("mail/kim@x.test/{name}", letter) }
+    for name in ["index", ".flags", "tmp/3.a.b"] { write_file("mail/kim@x.test/{name}", letter()) }
     expect post_to_kim(701) == "452"
     expect post_to_kim(700) == "250"
   })
 }
 
 test "a subfolder that links to someone else's mail neither counts nor stops the mail" {
-  with_server(() => {
+  with_server(owners, () => {
     write_file("mail/ann@x.test/.Team/cur/1.a.b", "x".repeat(900))
     write_file("mail/kim@x.test/.Team/index", "")
     main_host().run_function(() => {
@@ -437,7 +430,7 @@ fn post_to_kim_during_move(size: Int, slow: Str, from: Str, to: Str) -> Text {
 }
 
 test "a message that's taken out of the trash during a delivery still counts" {
-  with_server(() => {
+  with_server(owners, () => {
     write_file("mail/kim@x.test/.Sent/cur/1.a.b:2,S", "")
     write_file("mail/kim@x.test/.Trash/cur/2.a.b:2,S", "x".repeat(900))
     expect post_to_kim_during_move(
@@ -453,7 +446,7 @@ test "wherever and whenever a reader moves a message, it counts exactly once" {
   folders = ["new", "cur", ".Sent/cur", ".Trash/cur"]
   (slow, from, to) = (each(folders), each(folders), each(folders))
   (size, reply) = each((400, "250"), (401, "452"))
-  with_server(() => {
+  with_server(owners, () => {
     for folder in folders { write_file("mail/kim@x.test/{folder}/1.a.b", "") }
     write_file("mail/kim@x.test/{from}/2.a.b", "x".repeat(600))
     expect post_to_kim_during_move(size, "{slow}/1.a.b", "{from}/2.a.b", "{to}/2.a.b:2,S") == reply
@@ -462,7 +455,7 @@ test "wherever and whenever a reader moves a message, it counts exactly once" {
 
 test "a mailbox that never stops changing is taken at its largest" {
   (size, expected) = each((400, "250"), (401, "452"))
-  with_server(() => {
+  with_server(owners, () => {
     // Each measuring stops at both of these, and then finds the third file at a new size.
     stops = ["mail/kim@x.test/cur/1.a.b", "mail/kim@x.test/cur/2.a.b"]
     for path in stops { write_file(path, "") }
@@ -485,7 +478,7 @@ test "a mailbox that never stops changing is taken at its largest" {
 }
 
 test "messages that arrive at once can't share the same free space" {
-  with_server(() => {
+  with_server(owners, () => {
     replies = simulate(only: [], () => tasks.map_index(4, i => post_to_kim(400, "gateway-{i}")))
     expect replies.sorted() == ["250", "250", "452", "452"]
     expect inbox("kim").size == 2
@@ -493,7 +486,7 @@ test "messages that arrive at once can't share the same free space" {
 }
 
 test "whatever fails, retries don't take a mailbox over its quota" {
-  with_server(() => {
+  with_server(owners, () => {
     simulate(() => { _ = tasks.map_index(2, i => post_to_kim(600, "gateway-{i}")) })
     _ = post_to_kim(600)
     expect inbox("kim").size == 1
@@ -512,7 +505,7 @@ fn write_many_for_kim() {
 test "a message that waits behind another sees what a reader has done" {
   (change, room) = each(("add", 200), ("replace", 200), ("remove", 400), ("rewrite", 200))
   (excess, expected) = each((0, "250"), (1, "452"))
-  with_server(() => {
+  with_server(owners, () => {
     write_many_for_kim()
     set_disk_fault(:slow(1s))
     (first, second, _) = tasks.all(
@@ -542,7 +535,7 @@ test "a message that waits behind another sees what a reader has done" {
 }
 
 test "messages that share the sizes of a mailbox's files can't share its free space" {
-  with_server(() => {
+  with_server(owners, () => {
     write_many_for_kim()
     replies = simulate(only: [], () => tasks.map_index(4, i => post_to_kim(250, "gateway-{i}")))
     expect replies.sorted() == ["250", "250", "452", "452"]
@@ -554,7 +547,7 @@ fn lookups() -> Int { Fs.stat_path.calls.size + FileInfo.stat.calls.size }
 // Work takes no time in a scene, so this counts what makes a large mailbox slow.
 fn lookups_for(messages: Int, files: Int, folder: Str, ending: Str) -> Int {
   var count = 0
-  with_server(() => {
+  with_server(owners, () => {
     for i in 0..files { write_file("mail/kim@x.test/{folder}/{i}.a.b{ending}", "") }
     wait(1s)
     set_disk_fault(:slow(1s))

@@ -5,8 +5,7 @@ import io
 import server/scenarios {
   checkpoint, close, kill, main_host, move_clock, power_loss, remove_file, start, write_file,
 }
-import ./main
-import ./scenes { arguments, codes, files_in, paths_in, send }
+import ./scenes { codes, files_in, notices, paths_in, send, with_server }
 import ./spellings { Name, Signatures, Spelling }
 
 with scenarios
@@ -453,7 +452,7 @@ fn Model.compare_files(self) {
     }
   }
 
-  expect files_in("outbox/new").map(it => summary_of(it)).sorted()
+  expect notices().map(it => summary_of(it)).sorted()
     == @notices.map(it => copy it.summary).sorted()
 
   // There's nothing else but the files that stand in the way of broken mailboxes and folders.
@@ -535,7 +534,7 @@ test "the server agrees with a plain model" (
   visits: Visits,
 ) {
   set_time_limit(120s)
-  scenarios.run(main.main, settings: arguments, files: [("config.json", setup.json())], () => {
+  with_server(setup.json(), () => {
     var model = Model { setup }
     if broken is some(person) {
       write_file("mail/{person.name}@x.test/cur", "not a folder")

@@ -5,8 +5,7 @@ import server/scenarios {
   start, write_file,
 }
 import ./config { Config }
-import ./main
-import ./scenes { arguments, codes, files_in, inbox, post }
+import ./scenes { codes, files_in, inbox, letter, mail, notices, post, with_server }
 import ./spellings { every_signing, every_spelling, Name }
 
 with scenarios
@@ -25,24 +24,16 @@ const owners = `
   }
   `
 
-fn with_server(scenario: fn()) {
-  scenarios.run(main.main, settings: arguments, files: [("config.json", owners)], scenario)
-}
-
-fn outbox() -> List<Text> { files_in("outbox/new") }
-
-fn letter_to(recipients: [Str]) -> Text { "To: {recipients.join(", ")}\n\nHello\n" }
-
 // Delivers a letter, and returns how many notices that added to the outbox.
 fn notices_for(sender: Str, recipients: [Str], header: Str = "") -> Int {
-  before = outbox().size
-  expect codes(post(sender, recipients, header + letter_to(recipients)))
+  before = notices().size
+  expect codes(post(sender, recipients, letter(header, to: recipients)))
     == recipients.map(_ => "250").join(" ")
-  outbox().size - before
+  notices().size - before
 }
 
 test "an owner who is away gets the mail, and its sender gets one notice" {
-  with_server(() => {
+  with_server(owners, () => {
     expect notices_for("zed@y.test", ["sales+a@x.test", "lee@x.test", "ann@x.test"]) == 1
     expect inbox("ann").size == 1
     expect files_in("outbox") is [notice]
@@ -53,7 +44,7 @@ test "an owner who is away gets the mail, and its sender gets one notice" {
 }
 
 test "each owner has a quiet period for each sender" {
-  with_server(() => {
+  with_server(owners, () => {
     expect notices_for("zed@y.test", ["ann@x.test"]) == 1
     expect notices_for("yan@y.test", ["ann@x.test"]) == 1
     expect notices_for("zed@y.test", ["sales@x.test", "kim@x.test"]) == 1
@@ -68,7 +59,7 @@ test "each owner has a quiet period for each sender" {
 }
 
 test "a sender is known under their other spellings" {
-  with_server(() => {
+  with_server(owners, () => {
     expect notices_for("zed@y.test", ["ann@x.test"]) == 1
     for sender in ["ZED@Y.test", `"zed"@y.test`, "zed+a@y.test", "prvs=0123abcd=zed@y.test"] {
       expect notices_for(sender, ["ann@x.test"]) == 0
@@ -97,7 +88,7 @@ test "every mix of spellings and signatures gives a sender the same key" {
 }
 
 test "a signature hides neither an alias nor the owner's own address" {
-  with_server(() => {
+  with_server(owners, () => {
     expect notices_for("prvs=0123abcd=boss@x.test", ["ann@x.test"]) == 1
     for sender in ["lee@x.test", "SRS0=ab=XY=x.test=boss@relay.test", "prvs=1=sales@x.test"] {
       expect notices_for(sender, ["ann@x.test"]) == 0
@@ -106,7 +97,7 @@ test "a signature hides neither an alias nor the owner's own address" {
 }
 
 test "a sender whose gateway signs with btv1 gets one notice, and a robot there gets none" {
-  with_server(() => {
+  with_server(owners, () => {
     expect notices_for("btv1==489a1b2c3d4==zed@y.test", ["ann@x.test"]) == 1
     expect notices_for("btv1==490ffb2c3d4==zed@y.test", ["ann@x.test"]) == 0
     expect notices_for("btv1==490ffb2c3d4==noreply@y.test", ["ann@x.test"]) == 0
@@ -118,9 +109,9 @@ fn notices_for_each(names: [Str]) -> List<Int> {
 }
 
 test "a sender whose hash comes after their name gets one notice, and a robot there gets none" {
-  with_server(() => {
+  with_server(owners, () => {
     expect notices_for_each(["prvs=zed=0123abcd"]) == [1]
-    expect outbox()[0].contains("To: prvs=zed=0123abcd@y.test\n")
+    expect notices()[0].contains("To: prvs=zed=0123abcd@y.test\n")
     expect notices_for_each([
       "prvs=zed=0124ffff", "prvs=Zed+a/0126ABCDEF", "prvs=0127abcd=zed", "zed",
       "prvs=noreply=0125abcd",
@@ -131,7 +122,7 @@ test "a sender whose hash comes after their name gets one notice, and a robot th
 }
 
 test "the name comes last if the first part is a hash, or the last part isn't" {
-  with_server(() => {
+  with_server(owners, () => {
     expect notices_for_each(["prvs=0123abcdef=12345678", "12345678"]) == [1, 0]
     expect notices_for_each(["prvs=12ab=lee", "lee"]) == [1, 0]
     expect notices_for_each(["prvs=max=0123abc", "max", "0123abc"]) == [1, 1, 0]
@@ -140,7 +131,7 @@ test "the name comes last if the first part is a hash, or the last part isn't" {
 
 test "a mailbox that forwards with SRS in its tag isn't taken for the sender" {
   (name, domain) = each(("old", "z.test"), ("lee", "x.test"))
-  with_server(() => {
+  with_server(owners, () => {
     expect notices_for("zed@y.test", ["ann@x.test"]) == 1
     expect ["zed", "noreply", "yan", "wen"].map(writer => {
       notices_for("{name}+SRS=ab=XY=y.test={writer}@{domain}", ["ann@x.test"])
@@ -149,7 +140,7 @@ test "a mailbox that forwards with SRS in its tag isn't taken for the sender" {
 }
 
 test "notices go out only during the time away, at the owner's own pace" {
-  with_server(() => {
+  with_server(owners, () => {
     expect notices_for("zed@y.test", ["bob@x.test"]) == 0
     move_clock(day * 9)
     expect notices_for("zed@y.test", ["bob@x.test"]) == 1
@@ -161,7 +152,7 @@ test "notices go out only during the time away, at the owner's own pace" {
 }
 
 test "automatic mail is delivered with no notice, and starts no quiet period" {
-  with_server(() => {
+  with_server(owners, () => {
     for sender in ["", "mailer-daemon@y.test"] { expect notices_for(sender, ["ann@x.test"]) == 0 }
     expect notices_for("zed@y.test", ["ann@x.test"], "Auto-Submitted: auto-replied\n") == 0
     expect notices_for("zed@y.test", ["ann@x.test"], "List-Id: <cats.y.test>\n") == 0
@@ -171,31 +162,31 @@ test "automatic mail is delivered with no notice, and starts no quiet period" {
 }
 
 test "there's no notice for one's own mail, a blind copy or mail that was refused" {
-  with_server(() => {
+  with_server(owners, () => {
     expect notices_for("sales@x.test", ["ann@x.test"]) == 0
-    expect codes(post("zed@y.test", ["ann@x.test"], letter_to(["lee@x.test"]))) == "250"
-    expect codes(post("zed@y.test", ["kim@x.test"], letter_to(["kim@x.test"]).repeat(20))) == "552"
-    expect outbox().is_empty()
+    expect mail(letter(to: ["lee@x.test"])) == "250"
+    expect mail(letter(to: ["kim@x.test"], body: "x".repeat(400)), ["kim@x.test"]) == "552"
+    expect notices().is_empty()
   })
 }
 
 test "the owner may be named in To, Cc, Bcc or their Resent- forms, and nowhere else" {
-  with_server(() => {
+  with_server(owners, () => {
     for field in ["Reply-To", "Delivered-To", "Resent-From", "X-Original-To", "Subject"] {
-      expect codes(post("zed@y.test", ["ann@x.test"], "{field}: ann@x.test\n")) == "250"
+      expect mail("{field}: ann@x.test\n") == "250"
     }
 
-    expect outbox().is_empty()
+    expect notices().is_empty()
     for sent, field in ["To", "cc", "BCC", "Resent-To", "Resent-Cc", "Resent-Bcc"] {
       header = "{field}: lee@x.test\n{field}: yan@y.test, Ann <Sales+a@x.test>\n"
       expect codes(post("zed{sent}@y.test", ["ann@x.test"], header)) == "250"
-      expect outbox().size == sent + 1
+      expect notices().size == sent + 1
     }
   })
 }
 
 test "a broken outbox neither stops the mail nor starts a quiet period" {
-  with_server(() => {
+  with_server(owners, () => {
     write_file("outbox/tmp", "not a folder")
     expect notices_for("zed@y.test", ["ann@x.test"]) == 0
     remove_file("outbox/tmp")
@@ -204,7 +195,7 @@ test "a broken outbox neither stops the mail nor starts a quiet period" {
 }
 
 test "an outbox whose disk has hung doesn't stop the mail" {
-  with_server(() => {
+  with_server(owners, () => {
     set_disk_fault(:stalled("outbox"))
     for _ in 0..2 { expect notices_for("zed@y.test", ["ann@x.test"]) == 0 }
 
@@ -214,15 +205,15 @@ test "an outbox whose disk has hung doesn't stop the mail" {
 }
 
 test "an outbox that hangs once a notice is drafted doesn't stop the mail" {
-  with_server(() => {
+  with_server(owners, () => {
     set_disk_fault(:slow(2s))
     _ = tasks.all(
-      () => post("zed@y.test", ["ann@x.test"], letter_to(["ann@x.test"])),
+      () => mail(letter()),
       () => {
         wait_for(1m, () => not files_in("outbox/tmp").is_empty())
         set_disk_fault(:stalled("outbox"))
         wait(5s)
-        expect codes(post("zed@y.test", ["lee@x.test"], "Hello\n", "other")) == "250"
+        expect mail("Hello\n", ["lee@x.test"], "other") == "250"
         set_disk_fault(:ok)
       },
     )
@@ -235,25 +226,25 @@ test "whenever a mailbox or the outbox hangs, other mail gets through and no not
   owner = each("ann@x.test", "kim@x.test")  // Only Kim's copies take turns.
   folder = if each(true, false) { "mail/{owner}" } else { "outbox" }
   seconds = each(0..24)
-  with_server(() => {
+  with_server(owners, () => {
     write_file("mail/{owner}/index", "")
     set_disk_fault(:slow(1s))
     _ = tasks.all(
-      () => tasks.map_index(2, i => post("zed@y.test", [owner], "To: {owner}\n", "gateway-{i}")),
+      () => tasks.map_index(2, i => mail("To: {owner}\n", [owner], "gateway-{i}")),
       () => {
         wait(1s * seconds + 500ms)
         set_disk_fault(:stalled(folder), optional: true)
         wait(5s)
-        expect codes(post("zed@y.test", ["lee@x.test"], "Hello\n", "other")) == "250"
+        expect mail("Hello\n", ["lee@x.test"], "other") == "250"
         set_disk_fault(:ok)
       },
     )
-    expect outbox().size == 1 and files_in("outbox/tmp").is_empty()
+    expect notices().size == 1 and files_in("outbox/tmp").is_empty()
   })
 }
 
 test "a quiet period outlasts a restart" {
-  with_server(() => {
+  with_server(owners, () => {
     expect notices_for("zed@y.test", ["ann@x.test"]) == 1
     match each(0..3) {
       0 => send_sigterm()
@@ -262,47 +253,45 @@ test "a quiet period outlasts a restart" {
     }
 
     start([])
-    expect notices_for("zed@y.test", ["ann@x.test"]) == 0 and outbox().size == 1
+    expect notices_for("zed@y.test", ["ann@x.test"]) == 0 and notices().size == 1
   })
 }
 
 fn post_at_once(count: Int) -> List<Text> {
-  tasks.map_index(count, i => {
-    codes(post("zed@y.test", ["ann@x.test"], letter_to(["ann@x.test"]), "gateway-{i}"))
-  })
+  tasks.map_index(count, i => mail(letter(), connection: "gateway-{i}"))
 }
 
 test "messages that arrive at once get one notice between them" {
-  with_server(() => {
+  with_server(owners, () => {
     expect simulate(only: [], () => post_at_once(3)) == ["250", "250", "250"]
-    expect outbox().size == 1 and files_in("outbox/tmp").is_empty()
+    expect notices().size == 1 and files_in("outbox/tmp").is_empty()
   })
 }
 
 test "spellings of one sender that arrive at once get one notice from each owner" {
-  with_server(() => {
+  with_server(owners, () => {
     move_clock(day * 9)
     both = ["sales@x.test", "bob@x.test"]
     senders = ["Lee+a@x.test", "prvs=1=boss@x.test", "SRS0=ab=XY=x.test=lee@relay.test"]
     replies = simulate(only: [], () => {
-      tasks.map_index(3, i => codes(post(senders[i], both, letter_to(both), "gateway-{i}")))
+      tasks.map_index(3, i => codes(post(senders[i], both, letter(to: both), "gateway-{i}")))
     })
 
     expect replies.all(it => it == "250 250")
-    expect ["Ann", "Bob"].map(name => outbox().count(it => it.contains("{name} is away.")))
+    expect ["Ann", "Bob"].map(name => notices().count(it => it.contains("{name} is away.")))
       == [1, 1]
   })
 }
 
 test "whatever fails, a sender who tries again never gets two notices, or half of one" {
-  with_server(() => {
+  with_server(owners, () => {
     _ = simulate(() => post_at_once(1))
-    published = outbox().size
+    published = notices().size
     power_loss()
     start([])
 
     // Another program may have sent a notice that the power failure then took back.
     expect published + notices_for("zed@y.test", ["ann@x.test"]) <= 1
-    expect outbox().all(notice => notice.contains("Ann is away."))
+    expect notices().all(notice => notice.contains("Ann is away."))
   })
 }

@@ -1,14 +1,33 @@
 // Helpers for the tests that run the real main on a simulated network, disk and clock.
-import server/scenarios { close, main_host, write_bytes, write_bytes_until }
+import server/scenarios { close, main_host, run_command, write_bytes, write_bytes_until }
+import ./main
 
-pub const arguments: [Str; 6] = [
-  "--listen=127.0.0.1:8090",
-  "--config=config.json",
-  "--mail=mail",
-  "--outbox=outbox",
+// ## Running the server
+
+const required_flags: [Str; 5] = [
+  "--listen=127.0.0.1:8090", "--config=config.json", "--mail=mail", "--outbox=outbox",
   "--data=data",
-  "--hostname=mx.test",
 ]
+
+// A scene begins at 09:00 UTC on 1 March 2027.
+pub fn with_server(config: Str, flags: [Str] = ["--hostname=mx.test"], scenario: fn()) {
+  settings = required_flags[..] + flags
+  scenarios.run(main.main, settings: settings, files: [("config.json", config)], scenario)
+}
+
+// Expects the server to stop at once with exit code 2, and returns what it says.
+pub fn refusal_to_start(config: Str, flags: [Str] = []) -> Text {
+  var said = ""
+  scenarios.run(main.main, autostart: false, files: [("config.json", config)], () => {
+    outcome = run_command((required_flags[..] + flags).join(" "))
+    expect outcome.exit_code == 2
+    said = outcome.stderr
+  })
+
+  said
+}
+
+// ## Sending mail
 
 // Sends text on the named connection, which stays open, and returns what arrives within a second.
 pub fn send(connection: Str, text: Str) -> Text {
@@ -37,6 +56,23 @@ pub fn post(sender: Str, recipients: [Str], message: Str, connection: Str = "gat
   after_data[start + 1..].filter(line => not line.starts_with("221 ")).join("\n")
 }
 
+// Posts a message from Zed, and returns the codes of the final replies.
+pub fn mail(message: Str, to: [Str] = ["ann@x.test"], connection: Str = "gateway") -> Text {
+  codes(post("zed@y.test", to, message, connection))
+}
+
+// A short personal message. Each of the further `fields` ends with a newline.
+pub fn letter(
+  fields: Str = "",
+  from: Str = "zed@y.test",
+  to: [Str] = ["ann@x.test"],
+  body: Str = "Hi",
+) -> Text {
+  "From: {from}\nTo: {to.join(", ")}\n{fields}\n{body}\n"
+}
+
+// ## Reading the disk
+
 // The paths of the files below a folder.
 pub fn paths_in(folder: Str) -> List<Text> {
   main_host().edit_disk(disk => disk.files.keys().filter(path => path.starts_with("{folder}/")))
@@ -49,6 +85,9 @@ pub fn files_in(folder: Str) -> List<Text> {
 
 // The new messages of the owner at x.test who has this name.
 pub fn inbox(name: Str) -> List<Text> { files_in("mail/{name}@x.test/new") }
+
+// The away notices that are ready to be sent.
+pub fn notices() -> List<Text> { files_in("outbox/new") }
 
 // Where each of this server's files is, such as "ann/new" or "bob/.Junk/new", in order.
 pub fn places() -> List<Text> {

@@ -3,11 +3,12 @@ import file_details
 import io
 import tasks
 import server/scenarios {
-  checkpoint, main_host, move_clock, power_loss, remove_file, run_command, send_sigterm,
-  set_disk_fault, start, wait, write_file,
+  checkpoint, main_host, move_clock, power_loss, remove_file, send_sigterm, set_disk_fault, start,
+  wait, write_file,
 }
-import ./main
-import ./scenes { arguments, codes, files_in, inbox, places, post }
+import ./scenes {
+  codes, files_in, inbox, letter, mail, notices, places, post, refusal_to_start, with_server,
+}
 
 with scenarios
 
@@ -33,23 +34,9 @@ fn with_stand_in(was: Str, address: Str) -> Text {
   owners.replace("\"stand_in\": \"{was}\"", "\"stand_in\": \"{address}\"")
 }
 
-fn with_config(text: Str, scenario: fn()) {
-  scenarios.run(main.main, settings: arguments, files: [("config.json", text)], scenario)
-}
-
-fn with_server(scenario: fn()) { with_config(owners, scenario) }
-
-fn letter(fields: Str = "", from: Str = "zed@y.test", to: Str = "ann@x.test") -> Text {
-  "From: {from}\nTo: {to}\n{fields}\nHi\n"
-}
-
-fn mail(message: Str, to: [Str] = ["ann@x.test"], connection: Str = "gateway") -> Text {
-  codes(post("zed@y.test", to, message, connection))
-}
-
 // The owner of each notice in the outbox, in order.
-fn notices() -> List<Text> {
-  files_in("outbox/new")
+fn notice_authors() -> List<Text> {
+  notices()
     .flat_map(notice => notice.lines().filter_map(it => it.strip_prefix("From: ").map(a => copy a)))
     .sorted()
 }
@@ -68,16 +55,12 @@ test "a bad stand-in stops the server, which names the owner, even if their time
     ("ann", "desk@x.test", "ANN+me@x.test", "leads back to that owner"),
     ("dee", "bob@x.test", "nobody@x.test", "leads to no owner"),
   )
-  text = with_stand_in(was, address)
-  scenarios.run(main.main, autostart: false, files: [("config.json", text)], () => {
-    outcome = run_command(arguments.join(" "))
-    expect outcome.exit_code == 2
-    expect outcome.stderr.contains("\"{owner}@x.test\" has a `stand_in` that {reason}")
-  })
+  expect refusal_to_start(with_stand_in(was, address))
+    .contains("\"{owner}@x.test\" has a `stand_in` that {reason}")
 }
 
 test "two owners may stand in for each other, and a tag only says who the stand-in is" {
-  with_config(with_stand_in("desk@x.test", "cy+ann@x.test"), () => {
+  with_server(with_stand_in("desk@x.test", "cy+ann@x.test"), () => {
     expect mail(letter()) == "250" and places() == ["ann/new", "cy/new"]
   })
 }
@@ -85,22 +68,22 @@ test "two owners may stand in for each other, and a tag only says who the stand-
 // ## What's copied
 
 test "the stand-in gets each message under their own name, whether or not it gets a notice" {
-  with_server(() => {
+  with_server(owners, () => {
     expect mail(letter(), ["sales@x.test"]) == "250"
-    expect places() == ["ann/.Sales/new", "bob/new"] and notices() == ["ann@x.test"]
+    expect places() == ["ann/.Sales/new", "bob/new"] and notice_authors() == ["ann@x.test"]
     expect inbox("bob") is [bobs]
       and bobs.contains("\nDelivered-To: bob@x.test\nX-Original-To: sales@x.test\n")
       and files_in("mail/ann@x.test") == [bobs.replace("bob@", "ann@")]
 
     expect mail(letter(), ["sales@x.test"]) == "250"
     expect places() == ["ann/.Sales/new", "ann/.Sales/new", "bob/new", "bob/new"]
-    expect notices() == ["ann@x.test"]
+    expect notice_authors() == ["ann@x.test"]
   })
 }
 
 test "automatic mail is copied" {
   (sender, fields) = each(("", ""), ("zed@y.test", "List-Id: <go.lists.test>\n"))
-  with_server(() => {
+  with_server(owners, () => {
     expect codes(post(sender, ["ann@x.test"], letter(fields))) == "250"
     expect places() == ["ann/new", "bob/new"] and notices().is_empty()
   })
@@ -112,29 +95,29 @@ test "spam isn't copied, even where nobody has rules" {
       {"address": "bob@x.test"}]}
     `
   mark = each("X-Spam-Flag: YES\n", "X-Spam: yes\n", "X-Spam-Status: Yes, score=9\n")
-  with_config(each(owners, no_rules), () => {
+  with_server(each(owners, no_rules), () => {
     expect mail(letter(mark)) == "250" and places() == ["ann/new"] and notices().is_empty()
   })
 }
 
 test "nothing is copied after the time away, or before it" {
   time = each(`"until": "2020-01-01T00:00:00Z"`, `"from": "2090-01-01T00:00:00Z"`)
-  with_config(owners.replace(`"until": "2020-01-01T00:00:00Z"`, time), () => {
+  with_server(owners.replace(`"until": "2020-01-01T00:00:00Z"`, time), () => {
     expect mail(letter(), ["dee@x.test"]) == "250" and places() == ["dee/new"]
   })
 }
 
 test "a stand-in who is away too sends no notice, and the copy goes no further" {
-  with_server(() => {
-    expect mail(letter(to: "cy@x.test, ann@x.test"), ["cy@x.test"]) == "250"
-    expect places() == ["ann/new", "cy/new"] and notices() == ["cy@x.test"]
+  with_server(owners, () => {
+    expect mail(letter(to: ["cy@x.test", "ann@x.test"]), ["cy@x.test"]) == "250"
+    expect places() == ["ann/new", "cy/new"] and notice_authors() == ["cy@x.test"]
 
-    expect mail(letter()) == "250" and notices() == ["ann@x.test", "cy@x.test"]
+    expect mail(letter()) == "250" and notice_authors() == ["ann@x.test", "cy@x.test"]
   })
 }
 
 test "mail that the owner's own mailbox refuses isn't copied until it's sent again" {
-  with_server(() => {
+  with_server(owners, () => {
     write_file("mail/ann@x.test/cur/1.a.b", "x".repeat(5_000))
     expect mail(letter()) == "452" and places().is_empty()
 
@@ -148,7 +131,7 @@ test "mail that the owner's own mailbox refuses isn't copied until it's sent aga
 test "the copy is filed by the stand-in's rules, and not by the owner's rules or tags" {
   (from, to, bobs) =
     each(("kim@y.test", "ann@x.test", "bob/.Kim/new"), ("zed@y.test", "ann+shop@x.test", "bob/new"))
-  with_server(() => {
+  with_server(owners, () => {
     main_host().run_function(() => io.make_folders("mail/bob@x.test/.Shop"))
     expect mail(letter("Subject: bill\n", from), [to]) == "250"
     expect places() == ["ann/.Bills/new", bobs]
@@ -156,7 +139,7 @@ test "the copy is filed by the stand-in's rules, and not by the owner's rules or
 }
 
 test "the stand-in's rules read the header, even if no recipient has any" {
-  with_config(owners.replace(`{"to": "sales@x.test", "folder": "Sales"}`, ""), () => {
+  with_server(owners.replace(`{"to": "sales@x.test", "folder": "Sales"}`, ""), () => {
     expect mail(letter("Subject: bill\n"), ["cy@x.test"]) == "250"
     expect places() == ["ann/.Bills/new", "cy/new"]
   })
@@ -167,7 +150,7 @@ test "everyone's rules file the copy, but no `to` holds of it" {
     {"to": "desk@x.test", "folder": "Desk"}, {"to": "bob@x.test", "folder": "Bob"},
     {"from": "@y.test", "folder": "Y", "notice": false}
     `
-  with_config(owners.replace(`{"to": "sales@x.test", "folder": "Sales"}`, rules), () => {
+  with_server(owners.replace(`{"to": "sales@x.test", "folder": "Sales"}`, rules), () => {
     expect mail(letter()) == "250"
     expect places() == ["ann/.Y/new", "bob/.Y/new"] and notices().is_empty()
   })
@@ -177,17 +160,17 @@ test "everyone's rules file the copy, but no `to` holds of it" {
 
 test "a stand-in who is a recipient too gets only their own copy, with its notice and stand-in" {
   to = if each(true, false) { ["cy@x.test", "sales@x.test"] } else { ["sales@x.test", "cy@x.test"] }
-  with_server(() => {
-    expect mail(letter(to: "cy@x.test, ann@x.test"), to) == "250 250"
+  with_server(owners, () => {
+    expect mail(letter(to: ["cy@x.test", "ann@x.test"]), to) == "250 250"
     expect places() == ["ann/.Sales/new", "bob/new", "cy/new"]
     expect inbox("bob")[0].contains("X-Original-To: sales@x.test\n")
-    expect notices() == ["ann@x.test", "cy@x.test"]
+    expect notice_authors() == ["ann@x.test", "cy@x.test"]
   })
 }
 
 test "a stand-in for two owners gets one copy, for the first whose own was stored" {
   (used, replies, original) = each((0, "250 250 250", "ann+a"), (5_000, "452 250 452", "dee"))
-  with_config(owners.replace("2020", "2090"), () => {
+  with_server(owners.replace("2020", "2090"), () => {
     write_file("mail/ann@x.test/cur/1.a.b", "x".repeat(used))
     expect mail(letter(), ["ann+a@x.test", "dee@x.test", "ann@x.test"]) == replies
     expect inbox("bob") is [bobs] and bobs.contains("X-Original-To: {original}@x.test\n")
@@ -202,17 +185,17 @@ test "a copy that doesn't fit or can't be written is logged, and changes no repl
     ("Hi", "bob@x.test/cur/1.a.b", "the mailbox is full"),
     ("Hi", "bob@x.test", "it couldn't be written"),
   )
-  with_server(() => {
+  with_server(owners, () => {
     write_file("mail/{in_the_way}", "x".repeat(900))
     since = checkpoint()
-    expect mail(letter().replace("Hi", body)) == "250"
-    expect places() == ["ann/new"] and notices() == ["ann@x.test"]
+    expect mail(letter(body: body)) == "250"
+    expect places() == ["ann/new"] and notice_authors() == ["ann@x.test"]
     expect since.was_logged(left_out("ann", "bob", reason))
   })
 }
 
 test "each owner's missing copy is logged, even if the stand-in has a reply of their own" {
-  with_config(owners.replace("2020", "2090"), () => {
+  with_server(owners.replace("2020", "2090"), () => {
     write_file("mail/bob@x.test/cur/1.a.b", "x".repeat(900))
     since = checkpoint()
     expect mail(letter(), ["ann@x.test", "dee@x.test", "bob@x.test"]) == "250 250 452"
@@ -225,7 +208,7 @@ test "each owner's missing copy is logged, even if the stand-in has a reply of t
 // ## Hangs, races and crashes
 
 test "a stand-in's mailbox that hangs delays the reply, and changes nothing else" {
-  with_server(() => {
+  with_server(owners, () => {
     write_file("mail/bob@x.test/index", "")
     set_disk_fault(:stalled("mail/bob@x.test"))
     since = checkpoint()
@@ -237,7 +220,7 @@ test "a stand-in's mailbox that hangs delays the reply, and changes nothing else
         expect mail(letter(), ["dee@x.test"], "other") == "250"
       },
     )
-    expect replies == "250 250" and notices() == ["ann@x.test"]
+    expect replies == "250 250" and notice_authors() == ["ann@x.test"]
     expect since.was_logged(left_out("ann", "bob", "it couldn't be written"))
   })
 }
@@ -253,7 +236,7 @@ test "however many mailboxes hang, a stand-in whose own is sound gets their copy
   hung = stuck + away[..last].map(it => "for-{it}")
   entries = away.map(it => "\{'address': '{it}', 'away': \{'text': '', 'stand_in': 'for-{it}'}}")
     + (hung + ["for-away{last}@x.test"]).map(it => "\{'address': '{it}', 'quota_bytes': 1000}")
-  with_config("\{'owners': [{entries.join(",")}]}".replace("'", `"`), () => {
+  with_server("\{'owners': [{entries.join(",")}]}".replace("'", `"`), () => {
     write_file("stuck", "")
     main_host().run_function(() => {
       for address in hung {
@@ -277,7 +260,7 @@ test "however many mailboxes hang, a stand-in whose own is sound gets their copy
 test "the time that counts is when the message arrived, however long the disk takes" {
   (edge, expected) = each(("until", 1), ("from", 0))
   trip = "\"{edge}\": \"2027-03-01T10:00:00Z\""
-  with_config(owners.replace(`"until": "2020-01-01T00:00:00Z"`, trip), () => {
+  with_server(owners.replace(`"until": "2020-01-01T00:00:00Z"`, trip), () => {
     set_disk_fault(:slow(2s))
     (reply, _) = tasks.all(
       () => mail(letter(), ["dee@x.test"]),
@@ -291,8 +274,8 @@ test "the time that counts is when the message arrived, however long the disk ta
 }
 
 test "copies and the stand-in's own mail can't share the same free space" {
-  message = letter().replace("Hi", "x".repeat(200))  // Bob has room for two.
-  with_server(() => {
+  message = letter(body: "x".repeat(200))  // Bob has room for two.
+  with_server(owners, () => {
     since = checkpoint()
     replies = simulate(only: [], () => {
       to = ["ann@x.test", "bob@x.test", "ann@x.test"]
@@ -306,7 +289,7 @@ test "copies and the stand-in's own mail can't share the same free space" {
 
 test "two owners who stand in for each other don't wait for each other's mailbox" {
   mutual = `"quota_bytes": 1000, "away": {"text": "Away", "stand_in": "ann@x.test"},`
-  with_config(owners.replace(`"quota_bytes": 1000,`, mutual), () => {
+  with_server(owners.replace(`"quota_bytes": 1000,`, mutual), () => {
     to = ["ann@x.test", "bob@x.test"]
     replies =
       simulate(only: [], () => tasks.map_index(2, i => mail("Hi\n", [to[i]], "gateway-{i}")))
@@ -315,7 +298,7 @@ test "two owners who stand in for each other don't wait for each other's mailbox
 }
 
 test "a shutdown waits for the stand-in's copy" {
-  with_server(() => {
+  with_server(owners, () => {
     set_disk_fault(:slow(2s))  // Both copies take 22 s, and a scene kills the server after 30.
     (replies, _) = tasks.all(
       () => mail("Hi\n"),
@@ -330,7 +313,7 @@ test "a shutdown waits for the stand-in's copy" {
 
 // This runs many times, with a crash, a power loss, a full disk or a failed sync at each step.
 test "whatever fails, the stand-in has confirmed mail whole, or the log says why not" {
-  with_server(() => {
+  with_server(owners, () => {
     since = checkpoint()
     reply = simulate(() => mail("Hi\n"))
     expect mail("Later\n", ["dee@x.test"]) == "250"
