@@ -1,11 +1,13 @@
 // These tests run the real main, and look at which folders the mail ends up in.
-import file_details
-import io
 import tasks
 import server/scenarios {
   checkpoint, main_host, power_loss, read_file, set_disk_fault, start, wait, write_file,
 }
-import ./scenes { files_in, inbox, letter, mail, notices, places, with_server }
+import ./configs { change_owner }
+import ./scenes {
+  files_in, inbox, letter, mail, make_folder, make_link, names_at, notices, places, remove_path,
+  set_mode, with_server,
+}
 
 with scenarios
 
@@ -90,8 +92,7 @@ test "a subject matches however it's folded, and is stored as it came" {
 }
 
 test "a rule with no conditions takes all its owner's mail, and nobody else's" {
-  text = owners.replace("1000}", `1000, "rules": [{"folder": "All mail"}]}`)
-  with_server(text, () => {
+  with_server(change_owner(owners, "bob", `{"rules": [{"folder": "All mail"}]}`), () => {
     for message in [letter(), spam] {
       expect mail(message, ["bob@x.test", "ann@x.test"]) == "250 250"
     }
@@ -126,20 +127,11 @@ test "messages that arrive at once all go in the folder that they race to make" 
 
 // ## Tags
 
-fn make_folders(owner: Str, names: [Str]) {
-  main_host().run_function(() => {
-    for name in names { io.make_folders("mail/{owner}@x.test/{name}") }
-  })
-}
-
-fn names_in(owner: Str) -> List<Text> {
-  main_host().run_function(() => io.list_names("mail/{owner}@x.test"))
-}
-
 test "a tag picks a folder only for an owner who files by tag" {
   with_server(owners, () => {
-    make_folders("ann", [".Shop", ".Sent"])
-    make_folders("bob", [".Shop"])
+    make_folder("mail/ann@x.test/.Shop")
+    make_folder("mail/ann@x.test/.Sent")
+    make_folder("mail/bob@x.test/.Shop")
     expect mail(letter(), ["ann+none@x.test", "ann+SHOP@x.test", "bob+shop@x.test"])
       == "250 250 250"
     expect places() == ["ann/.Shop/new", "bob/new"] and notices().size == 1
@@ -149,19 +141,20 @@ test "a tag picks a folder only for an owner who files by tag" {
 test "a tag makes no folder, and picks neither a special one nor a link or a file" {
   tags = ["sent", "none", ".", "./bob", "..", "shop+a", "shop/", "", "link", "file", "junk"]
   with_server(owners, () => {
-    make_folders("ann", [".Shop", ".Sent"])
+    make_folder("mail/ann@x.test/.Shop")
+    make_folder("mail/ann@x.test/.Sent")
     write_file("mail/ann@x.test/.File", "")
-    main_host().run_function(() => file_details.make_symlink(".Shop", "mail/ann@x.test/.Link"))
+    make_link("mail/ann@x.test/.Link", ".Shop")
 
     for tag in tags { expect mail(letter(), ["ann+{tag}@x.test"]) == "250" }
     expect places() == List.filled<Text>(tags.size, "ann/new")
-    expect names_in("ann") == [".File", ".Link", ".Sent", ".Shop", "cur", "new", "tmp"]
+    expect names_at("mail/ann@x.test") == [".File", ".Link", ".Sent", ".Shop", "cur", "new", "tmp"]
   })
 }
 
 test "a rule comes before a tag, and someone else's tag doesn't count" {
   with_server(owners, () => {
-    make_folders("ann", [".Shop"])
+    make_folder("mail/ann@x.test/.Shop")
     expect mail(spam, ["ann+shop@x.test"]) == "250"
     expect mail(letter(from: "info@bank.test"), ["ann+shop@x.test"]) == "250"
     expect mail(letter(), ["bob+shop@x.test", "ann@x.test"]) == "250 250"
@@ -172,18 +165,18 @@ test "a rule comes before a tag, and someone else's tag doesn't count" {
 
 test "a tag doesn't bring back a folder that's removed during the delivery" {
   with_server(owners, () => {
-    make_folders("ann", [".Shop"])
+    make_folder("mail/ann@x.test/.Shop")
     since = checkpoint()
     set_disk_fault(:slow(2s))
     (reply, _) = tasks.all(
       () => mail(letter(), ["ann+shop@x.test"]),
       () => {
         wait(1s)
-        main_host().run_function(() => io.remove("mail/ann@x.test/.Shop", durable: false))
+        remove_path("mail/ann@x.test/.Shop")
       },
     )
     expect reply == "250" and places() == ["ann/new"] and since.was_logged("folder Shop")
-    expect names_in("ann") == ["cur", "new", "tmp"]
+    expect names_at("mail/ann@x.test") == ["cur", "new", "tmp"]
   })
 }
 
@@ -209,9 +202,8 @@ test "a rule forbids a notice even if its folder is broken" {
 }
 
 test "only the rule that decides can forbid a notice, and only for its own copy" {
-  text = owners.replace("1000}", `1000, "away": {"text": "Bob is away"}}`)
   (from, count) = each(("zed@y.test", 1), ("info@bank.test", 2))
-  with_server(text, () => {
+  with_server(change_owner(owners, "bob", `{"away": {"text": "Bob is away"}}`), () => {
     expect mail(letter("Cc: bob@x.test\n", from), ["sales@x.test", "bob@x.test"]) == "250 250"
     expect notices().size == count and notices().any(it => it.contains("Bob is away"))
   })
@@ -223,27 +215,28 @@ type Obstacle = file | link_to_bob | link_within | broken_link | read_only_folde
 
 fn Obstacle.put(self, path: Path) {
   match self {
-    :file => io.save(path, "not a folder")
-    :link_to_bob => file_details.make_symlink("/here/mail/bob@x.test", path)
-    :link_within => file_details.make_symlink("shared", path)
-    :broken_link => file_details.make_symlink("gone", path)
-    :read_only_folder => file_details.make_folder(path, 0o500)
+    :file => write_file(path.display(), "not a folder")
+    :link_to_bob => make_link(path, "/here/mail/bob@x.test")
+    :link_within => make_link(path, "shared")
+    :broken_link => make_link(path, "gone")
+    :read_only_folder => {
+      make_folder(path)
+      set_mode(path, 0o500)
+    }
   }
 }
 
 test "whatever is in the way of a folder, that's logged and the copy is in the inbox" {
   (part, obstacle) = (each("", "new", "cur", "tmp"), each(Obstacle.all))
   with_server(owners, () => {
-    main_host().run_function(() => {
-      io.make_folders("mail/bob@x.test")
-      if part.is_empty() {
-        io.make_folders("mail/ann@x.test/shared")
-        obstacle.put("mail/ann@x.test/.Junk")
-      } else {
-        io.make_folders("mail/ann@x.test/.Junk/shared")
-        obstacle.put("mail/ann@x.test/.Junk/{part}")
-      }
-    })
+    make_folder("mail/bob@x.test")
+    if part.is_empty() {
+      make_folder("mail/ann@x.test/shared")
+      obstacle.put("mail/ann@x.test/.Junk")
+    } else {
+      make_folder("mail/ann@x.test/.Junk/shared")
+      obstacle.put("mail/ann@x.test/.Junk/{part}")
+    }
 
     since = checkpoint()
     expect mail(spam) == "250"
@@ -253,13 +246,13 @@ test "whatever is in the way of a folder, that's logged and the copy is in the i
       expect places() == ["ann/new"] and since.was_logged("folder Junk")
     }
 
-    expect names_in("bob").is_empty()
+    expect names_at("mail/bob@x.test").is_empty()
   })
 }
 
 test "a folder whose new/ is on another disk can't be written in" {
   with_server(owners, () => {
-    main_host().run_function(() => io.make_folders("mail/ann@x.test/.Junk/new"))
+    make_folder("mail/ann@x.test/.Junk/new")
     main_host().edit_disk(disk => disk.mount("mail/ann@x.test/.Junk/new"))
     since = checkpoint()
     expect mail(spam) == "250" and places() == ["ann/new"] and since.was_logged("folder Junk")

@@ -1,6 +1,5 @@
-import file_details
-import server/scenarios { day, kill, main_host, move_clock, start, stored_rows, wait, write_file }
-import ./scenes { codes, paths_in, post, with_server }
+import server/scenarios { day, kill, move_clock, start, stored_rows, wait, write_file }
+import ./scenes { codes, make_link, paths_in, post, set_mode, with_server }
 
 with scenarios
 
@@ -39,10 +38,8 @@ test "old drafts are removed from folders too, past any that's broken, and not t
     )
     for path in kept { write_file(path, "x") }
     write_file("mail/ann@x.test/.Lists.Go/tmp/1.R1.lmtpd,S=1", "x")
-    main_host().run_function(() => {
-      file_details.chmod("mail/ann@x.test/.B/tmp", 0)
-      file_details.make_symlink("other", "mail/ann@x.test/.C")
-    })
+    set_mode("mail/ann@x.test/.B/tmp", 0)
+    make_link("mail/ann@x.test/.C", "other")
 
     kill()
     start([])

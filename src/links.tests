@@ -1,11 +1,13 @@
 // These tests run the real main, with links in place of mailboxes and their parts.
-import file_details
 import io
 import tasks
 import server/scenarios {
   checkpoint, kill, main_host, move_clock, set_disk_fault, start, wait, write_file,
 }
-import ./scenes { inbox, letter, mail, notices, paths_in, places, with_server }
+import ./scenes {
+  inbox, letter, mail, make_folder, make_link, move_path, notices, paths_in, places, remove_path,
+  with_server,
+}
 
 with scenarios
 
@@ -20,14 +22,6 @@ const owners = `
   }
   `
 
-// Puts a link in place of whatever is at `path`.
-fn link(path: Path, target: Path) {
-  main_host().run_function(() => {
-    io.remove_tree(path, durable: false)
-    file_details.make_symlink(target, path)
-  })
-}
-
 fn sweep_after(time: Duration) {
   kill()
   move_clock(time)
@@ -40,8 +34,8 @@ fn sweep_after(time: Duration) {
 test "old mail and notices stay if tmp/ is a link to new/, and an old draft elsewhere goes" {
   with_server(owners, () => {
     expect mail(letter()) == "250"
-    link("mail/bob@x.test/tmp", "new")
-    link("outbox/tmp", "new")
+    make_link("mail/bob@x.test/tmp", "new")
+    make_link("outbox/tmp", "new")
     write_file(paths_in("mail/bob@x.test/new")[0].replace("bob@x.test/new", "ann@x.test/tmp"), "x")
 
     sweep_after(37h)
@@ -52,8 +46,8 @@ test "old mail and notices stay if tmp/ is a link to new/, and an old draft else
 test "old mail stays if new/ is a link to tmp/" {
   with_server(owners, () => {
     expect mail(letter(), ["bob@x.test"]) == "250"
-    main_host().run_function(() => io.rename("mail/bob@x.test/new", "mail/bob@x.test/tmp"))
-    link("mail/bob@x.test/new", "tmp")
+    move_path("mail/bob@x.test/new", "mail/bob@x.test/tmp")
+    make_link("mail/bob@x.test/new", "tmp")
 
     sweep_after(37h)
     expect places() == ["bob/tmp"]
@@ -89,7 +83,7 @@ test "whichever part of a Maildir is a link, and wherever it leads, only the oth
   target: Path = each("new", "cur", "tmp", "store", "gone", "../new", "/here/mail/bob@x.test/new")
   with_server(owners, () => {
     fill_maildirs()
-    link("{folder}/{part}", target)
+    make_link("{folder}/{part}", target)
     expect_sweep_to_spare(folder)
   })
 }
@@ -99,8 +93,8 @@ test "a mailbox or a folder that's a link isn't swept" {
   target: Path = each("moved", "../moved", "/here/mail/moved")
   with_server(owners, () => {
     fill_maildirs()
-    main_host().run_function(() => io.rename(folder, "mail/moved"))
-    link(folder, target)
+    move_path(folder, "mail/moved")
+    make_link(folder, target)
     expect_sweep_to_spare(folder)
   })
 }
@@ -115,8 +109,6 @@ test "mail that a reader moved through a link into another Maildir's tmp/ stays"
 
 // ## Deliveries
 
-fn make_folder(path: Path) { main_host().run_function(() => io.make_folders(path)) }
-
 fn everything_in(folder: Path) -> List<Text> {
   main_host().run_function(() => io.walk(folder, _ => true).map(entry => copy entry.name))
 }
@@ -125,7 +117,7 @@ test "a mailbox that's a link to another gets neither its own mail nor a stand-i
   target: Path = each("eve@x.test", "/here/mail/eve@x.test")
   with_server(owners, () => {
     make_folder("mail/eve@x.test/new")
-    link("mail/bob@x.test", target)
+    make_link("mail/bob@x.test", target)
     since = checkpoint()
     expect mail(letter(), ["bob@x.test", "eve@x.test"]) == "451 250"
     expect since.was_logged(`can't deliver to "bob@x.test"`)
@@ -140,10 +132,10 @@ test "a linked new/, cur/ or tmp/ gets 451 until the link is removed" {
   (owner, part) = (each("bob@x.test", "ann@x.test"), each("new", "cur", "tmp"))
   with_server(owners, () => {
     make_folder("mail/{owner}/store")
-    link("mail/{owner}/{part}", "store")
+    make_link("mail/{owner}/{part}", "store")
     expect mail(letter(), [owner]) == "451" and places().is_empty()
 
-    main_host().run_function(() => io.remove("mail/{owner}/{part}"))
+    remove_path("mail/{owner}/{part}")
     expect mail(letter(), [owner]) == "250"
   })
 }
@@ -154,8 +146,8 @@ test "--mail, --outbox and --data may be links, and are still swept" {
     kill()
     make_folder("real")
     for (path, target) in moves {
-      main_host().run_function(() => io.rename(path, target))
-      link(path, target)
+      move_path(path, target)
+      make_link(path, target)
     }
 
     for folder in ["mail/ann@x.test", "outbox"] { write_file("real/{folder}/tmp/{old_name}", "x") }
@@ -186,7 +178,7 @@ test "wherever a mailbox's link is and leads, its mail gets 451 and nothing is w
     for name in ["new", "tmp", "store"] { make_folder("{mailbox}/{name}") }
     write_file("{mailbox}/.Bills/new/1.a.b", "x".repeat(1_000))
     make_folder("mail/store")
-    link(if part.is_empty() { mailbox } else { "{mailbox}/{part}" }, target)
+    make_link(if part.is_empty() { mailbox } else { "{mailbox}/{part}" }, target)
 
     before = everything_in("mail")
     for (tag, fields) in [("", ""), ("+bills", ""), ("", "Subject: bill\n")] {
@@ -215,7 +207,7 @@ test "a link that's made during a delivery doesn't get the mail" {
       () => mail(letter(fields), ["bob@x.test"]),
       () => {
         wait(1s * seconds + 500ms)
-        link("mail/bob@x.test", "eve@x.test")
+        make_link("mail/bob@x.test", "eve@x.test")
       },
     )
     expect reply == "451" and places() == before
@@ -231,7 +223,7 @@ test "nothing is written through a link that's made while the mailbox is measure
       () => mail(letter(), ["bob@x.test"]),
       () => {
         wait(1s)
-        link("mail/bob@x.test/tmp", "store")
+        make_link("mail/bob@x.test/tmp", "store")
         set_disk_fault(:ok)
       },
     )

@@ -1,13 +1,13 @@
 // These tests run the real main on a simulated network, disk and clock.
-import file_details
-import io
 import tasks
 import server/scenarios {
-  checkpoint, close, main_host, power_loss, read_file, remove_file, send_sigterm, set_disk_fault,
-  start, wait, write_bytes, write_file,
+  checkpoint, close, power_loss, read_file, remove_file, send_sigterm, set_disk_fault, start, wait,
+  write_bytes, write_file,
 }
+import ./configs { config_of, owner_entry }
 import ./scenes {
-  codes, files_in, inbox, letter, paths_in, post, refusal_to_start, send, transaction, with_server,
+  codes, files_in, hang_mailboxes, inbox, letter, make_link, paths_in, post, refusal_to_start, send,
+  transaction, with_server,
 }
 
 with scenarios
@@ -241,9 +241,7 @@ test "a mailbox whose disk hangs doesn't cost the others their copies or their r
 
 test "however many mailboxes hang, every reply comes before the gateway gives up" {
   addresses = List.filled_by(60, i => "user{i}@x.test")
-  crowd =
-    `{"owners": [` + addresses.map(address => "\{\"address\": \"{address}\"}").join(",") + "]}"
-  with_server(crowd, () => {
+  with_server(config_of(addresses.map(it => owner_entry(it))), () => {
     set_disk_fault(:stalled("mail"))
     since = checkpoint()
     expect codes(post("", addresses.map(address => address[..]), letter()))
@@ -252,24 +250,16 @@ test "however many mailboxes hang, every reply comes before the gateway gives up
   })
 }
 
-// Sends a letter to a crowd in which those marked true have a mailbox that hangs. A scene stalls
-// only one path, so those mailboxes all have a link to one file, which their quotas need measured.
+// Sends a letter to a crowd in which those marked true have a mailbox that hangs.
 fn post_to_crowd(hangs: [Bool], check: fn(Text)) {
   addresses = List.filled_by(hangs.size, i => "user{i}@x.test")
-  entries = addresses.map(address => "\{\"address\": \"{address}\", \"quota_bytes\": 1000}")
-  crowd = `{"owners": [` + entries.join(",") + "]}"
-  with_server(crowd, () => {
-    write_file("stuck", "")
-    main_host().run_function(() => {
-      for i, address in addresses {
-        io.make_folders("mail/{address}/cur")
-        if hangs[i] {
-          file_details.make_hard_link("stuck", "mail/{address}/cur/1.a.b")
-        }
-      }
-    })
+  with_server(config_of(addresses.map(it => owner_entry(it, `{"quota_bytes": 1000}`))), () => {
+    var hung = List<Text>()
+    for i, address in addresses {
+      if hangs[i] { hung.push(address) }
+    }
 
-    set_disk_fault(:stalled("stuck"), optional: true)
+    hang_mailboxes(hung)
     check(codes(post("", addresses.map(address => address[..]), letter())))
   })
 }
@@ -405,10 +395,7 @@ test "a subfolder that links to someone else's mail neither counts nor stops the
   with_server(owners, () => {
     write_file("mail/ann@x.test/.Team/cur/1.a.b", "x".repeat(900))
     write_file("mail/kim@x.test/.Team/index", "")
-    main_host().run_function(() => {
-      file_details.make_symlink("../../ann@x.test/.Team/cur", "mail/kim@x.test/.Team/cur")
-    })
-
+    make_link("mail/kim@x.test/.Team/cur", "../../ann@x.test/.Team/cur")
     expect post_to_kim(1_000) == "250"
   })
 }

@@ -1,11 +1,10 @@
 // Draws a config and a run of conversations, and compares the real server's replies, mailboxes and
 // outbox with a plain model of the rules. The model never parses anything and uses none of the
 // server's code. It knows who is meant because each address and header is drawn as a value.
-import io
 import server/scenarios {
-  checkpoint, close, kill, main_host, move_clock, power_loss, remove_file, start, write_file,
+  checkpoint, close, kill, move_clock, power_loss, remove_file, start, write_file,
 }
-import ./scenes { codes, files_in, notices, paths_in, send, with_server }
+import ./scenes { codes, files_in, make_folder, notices, paths_in, send, with_server }
 import ./spellings { Name, Signatures, Spelling }
 
 with scenarios
@@ -546,11 +545,9 @@ test "the server agrees with a plain model" (
       model.blocked.add(person)
     }
 
-    main_host().run_function(() => {
-      for person in Person.all {
-        for name in [".News", ".Sent"] { io.make_folders("mail/{person.name}@x.test/{name}") }
-      }
-    })
+    for person in Person.all {
+      for name in [".News", ".Sent"] { make_folder("mail/{person.name}@x.test/{name}") }
+    }
 
     for visit in visits {
       model.visit(visit)

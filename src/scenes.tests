@@ -1,5 +1,9 @@
 // Helpers for the tests that run the real main on a simulated network, disk and clock.
-import server/scenarios { close, main_host, run_command, write_bytes, write_bytes_until }
+import file_details
+import io
+import server/scenarios {
+  close, main_host, run_command, set_disk_fault, write_bytes, write_bytes_until, write_file,
+}
 import ./main
 
 // ## Running the server
@@ -83,6 +87,11 @@ pub fn files_in(folder: Str) -> List<Text> {
   paths_in(folder).map(path => main_host().read_file(path) else panic("it was just listed"))
 }
 
+// The names of what's directly in a folder.
+pub fn names_at(folder: Path) -> List<Text> {
+  main_host().run_function(() => io.list_names(folder))
+}
+
 // The new messages of the owner at x.test who has this name.
 pub fn inbox(name: Str) -> List<Text> { files_in("mail/{name}@x.test/new") }
 
@@ -95,4 +104,38 @@ pub fn places() -> List<Text> {
     .filter(path => path.contains(".lmtpd,"))
     .map(path => path.cut_last('/').0.trim_prefix("mail/").replace("@x.test", ""))
     .sorted()
+}
+
+// ## Changing the disk
+
+// This makes the folders above it too.
+pub fn make_folder(path: Path) { main_host().run_function(() => io.make_folders(path)) }
+
+// Puts a link in place of whatever is at `path`.
+pub fn make_link(path: Path, target: Path) {
+  remove_path(path)
+  main_host().run_function(() => file_details.make_symlink(target, path))
+}
+
+pub fn set_mode(path: Path, mode: u16) {
+  main_host().run_function(() => file_details.chmod(path, mode))
+}
+
+pub fn move_path(from: Path, to: Path) { main_host().run_function(() => io.rename(from, to)) }
+
+// Removes a file, a link or a whole folder, without waiting for a slow disk.
+pub fn remove_path(path: Path) {
+  main_host().run_function(() => io.remove_tree(path, durable: false))
+}
+
+// Makes these owners' mailboxes hang, if they have quotas. A scene stalls only one path, so the
+// mailboxes all get a hard link to one file, which has to be measured.
+pub fn hang_mailboxes(addresses: [Text]) {
+  write_file("stuck", "")
+  for address in addresses {
+    make_folder("mail/{address}/cur")
+    main_host().run_function(() => file_details.make_hard_link("stuck", "mail/{address}/cur/1.a.b"))
+  }
+
+  set_disk_fault(:stalled("stuck"))
 }

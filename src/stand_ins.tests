@@ -1,13 +1,13 @@
 // These tests run the real main, and look at what reaches the stand-ins of owners who are away.
-import file_details
-import io
 import tasks
 import server/scenarios {
-  checkpoint, main_host, move_clock, power_loss, remove_file, send_sigterm, set_disk_fault, start,
-  wait, write_file,
+  checkpoint, move_clock, power_loss, remove_file, send_sigterm, set_disk_fault, start, wait,
+  write_file,
 }
+import ./configs { away_with, change_common_rules, change_owner, config_of, owner_entry }
 import ./scenes {
-  codes, files_in, inbox, letter, mail, notices, places, post, refusal_to_start, with_server,
+  codes, files_in, hang_mailboxes, inbox, letter, mail, make_folder, notices, places, post,
+  refusal_to_start, with_server,
 }
 
 with scenarios
@@ -29,9 +29,12 @@ const owners = `
   }
   `
 
-// The config with another stand-in for Ann or Dee, in place of the one at `was`.
-fn with_stand_in(was: Str, address: Str) -> Text {
-  owners.replace("\"stand_in\": \"{was}\"", "\"stand_in\": \"{address}\"")
+const long_ago = "2020-01-01T00:00:00Z"
+const far_ahead = "2090-01-01T00:00:00Z"
+
+// Bob stands in for both Ann and Dee.
+fn dee_is_away_too() -> Text {
+  change_owner(owners, "dee", away_with("bob@x.test", until: far_ahead))
 }
 
 // The owner of each notice in the outbox, in order.
@@ -48,19 +51,19 @@ fn left_out(owner: Str, stand_in: Str, reason: Str) -> Text {
 // ## Starting
 
 test "a bad stand-in stops the server, which names the owner, even if their time away is over" {
-  (owner, was, address, reason) = each(
-    ("ann", "desk@x.test", "", "isn't an address"),
-    ("ann", "desk@x.test", "nobody@x.test", "leads to no owner"),
-    ("ann", "desk@x.test", "sales@x.test", "leads back to that owner"),
-    ("ann", "desk@x.test", "ANN+me@x.test", "leads back to that owner"),
-    ("dee", "bob@x.test", "nobody@x.test", "leads to no owner"),
+  (owner, away, reason) = each(
+    ("ann", away_with(""), "isn't an address"),
+    ("ann", away_with("nobody@x.test"), "leads to no owner"),
+    ("ann", away_with("sales@x.test"), "leads back to that owner"),
+    ("ann", away_with("ANN+me@x.test"), "leads back to that owner"),
+    ("dee", away_with("nobody@x.test", until: long_ago), "leads to no owner"),
   )
-  expect refusal_to_start(with_stand_in(was, address))
+  expect refusal_to_start(change_owner(owners, owner, away))
     .contains("\"{owner}@x.test\" has a `stand_in` that {reason}")
 }
 
 test "two owners may stand in for each other, and a tag only says who the stand-in is" {
-  with_server(with_stand_in("desk@x.test", "cy+ann@x.test"), () => {
+  with_server(change_owner(owners, "ann", away_with("cy+ann@x.test")), () => {
     expect mail(letter()) == "250" and places() == ["ann/new", "cy/new"]
   })
 }
@@ -101,8 +104,8 @@ test "spam isn't copied, even where nobody has rules" {
 }
 
 test "nothing is copied after the time away, or before it" {
-  time = each(`"until": "2020-01-01T00:00:00Z"`, `"from": "2090-01-01T00:00:00Z"`)
-  with_server(owners.replace(`"until": "2020-01-01T00:00:00Z"`, time), () => {
+  away = each(away_with("bob@x.test", until: long_ago), away_with("bob@x.test", from: far_ahead))
+  with_server(change_owner(owners, "dee", away), () => {
     expect mail(letter(), ["dee@x.test"]) == "250" and places() == ["dee/new"]
   })
 }
@@ -132,14 +135,14 @@ test "the copy is filed by the stand-in's rules, and not by the owner's rules or
   (from, to, bobs) =
     each(("kim@y.test", "ann@x.test", "bob/.Kim/new"), ("zed@y.test", "ann+shop@x.test", "bob/new"))
   with_server(owners, () => {
-    main_host().run_function(() => io.make_folders("mail/bob@x.test/.Shop"))
+    make_folder("mail/bob@x.test/.Shop")
     expect mail(letter("Subject: bill\n", from), [to]) == "250"
     expect places() == ["ann/.Bills/new", bobs]
   })
 }
 
 test "the stand-in's rules read the header, even if no recipient has any" {
-  with_server(owners.replace(`{"to": "sales@x.test", "folder": "Sales"}`, ""), () => {
+  with_server(change_common_rules(owners, "[]"), () => {
     expect mail(letter("Subject: bill\n"), ["cy@x.test"]) == "250"
     expect places() == ["ann/.Bills/new", "cy/new"]
   })
@@ -147,10 +150,10 @@ test "the stand-in's rules read the header, even if no recipient has any" {
 
 test "everyone's rules file the copy, but no `to` holds of it" {
   rules = `
-    {"to": "desk@x.test", "folder": "Desk"}, {"to": "bob@x.test", "folder": "Bob"},
-    {"from": "@y.test", "folder": "Y", "notice": false}
+    [{"to": "desk@x.test", "folder": "Desk"}, {"to": "bob@x.test", "folder": "Bob"},
+     {"from": "@y.test", "folder": "Y", "notice": false}]
     `
-  with_server(owners.replace(`{"to": "sales@x.test", "folder": "Sales"}`, rules), () => {
+  with_server(change_common_rules(owners, rules), () => {
     expect mail(letter()) == "250"
     expect places() == ["ann/.Y/new", "bob/.Y/new"] and notices().is_empty()
   })
@@ -170,7 +173,7 @@ test "a stand-in who is a recipient too gets only their own copy, with its notic
 
 test "a stand-in for two owners gets one copy, for the first whose own was stored" {
   (used, replies, original) = each((0, "250 250 250", "ann+a"), (5_000, "452 250 452", "dee"))
-  with_server(owners.replace("2020", "2090"), () => {
+  with_server(dee_is_away_too(), () => {
     write_file("mail/ann@x.test/cur/1.a.b", "x".repeat(used))
     expect mail(letter(), ["ann+a@x.test", "dee@x.test", "ann@x.test"]) == replies
     expect inbox("bob") is [bobs] and bobs.contains("X-Original-To: {original}@x.test\n")
@@ -195,7 +198,7 @@ test "a copy that doesn't fit or can't be written is logged, and changes no repl
 }
 
 test "each owner's missing copy is logged, even if the stand-in has a reply of their own" {
-  with_server(owners.replace("2020", "2090"), () => {
+  with_server(dee_is_away_too(), () => {
     write_file("mail/bob@x.test/cur/1.a.b", "x".repeat(900))
     since = checkpoint()
     expect mail(letter(), ["ann@x.test", "dee@x.test", "bob@x.test"]) == "250 250 452"
@@ -226,7 +229,7 @@ test "a stand-in's mailbox that hangs delays the reply, and changes nothing else
 }
 
 // The message is for some owners who are away, and then for some whose mailboxes hang. So do those
-// of all the stand-ins but the last. A scene stalls only one path, so they all have a link to it.
+// of all the stand-ins but the last.
 test "however many mailboxes hang, a stand-in whose own is sound gets their copy in time" {
   set_time_limit(120s)
   (away_count, stuck_count) = each((20, 0), (20, 9), (20, 100), (500, 500), (1_000, 0))
@@ -234,18 +237,10 @@ test "however many mailboxes hang, a stand-in whose own is sound gets their copy
   away = List.filled_by(away_count, i => "away{i}@x.test")
   stuck = List.filled_by(stuck_count, i => "stuck{i}@x.test")
   hung = stuck + away[..last].map(it => "for-{it}")
-  entries = away.map(it => "\{'address': '{it}', 'away': \{'text': '', 'stand_in': 'for-{it}'}}")
-    + (hung + ["for-away{last}@x.test"]).map(it => "\{'address': '{it}', 'quota_bytes': 1000}")
-  with_server("\{'owners': [{entries.join(",")}]}".replace("'", `"`), () => {
-    write_file("stuck", "")
-    main_host().run_function(() => {
-      for address in hung {
-        io.make_folders("mail/{address}/cur")
-        file_details.make_hard_link("stuck", "mail/{address}/cur/1.a.b")
-      }
-    })
-
-    set_disk_fault(:stalled("stuck"))
+  entries = away.map(it => owner_entry(it, away_with("for-{it}")))
+    + (hung + ["for-away{last}@x.test"]).map(it => owner_entry(it, `{"quota_bytes": 1000}`))
+  with_server(config_of(entries), () => {
+    hang_mailboxes(hung)
     since = checkpoint()
     recipients = away + stuck
     expect mail(letter(), recipients.map(it => it[..]))
@@ -258,9 +253,12 @@ test "however many mailboxes hang, a stand-in whose own is sound gets their copy
 }
 
 test "the time that counts is when the message arrived, however long the disk takes" {
-  (edge, expected) = each(("until", 1), ("from", 0))
-  trip = "\"{edge}\": \"2027-03-01T10:00:00Z\""
-  with_server(owners.replace(`"until": "2020-01-01T00:00:00Z"`, trip), () => {
+  in_an_hour = "2027-03-01T10:00:00Z"
+  (away, expected) = each(
+    (away_with("bob@x.test", until: in_an_hour), 1),
+    (away_with("bob@x.test", from: in_an_hour), 0),
+  )
+  with_server(change_owner(owners, "dee", away), () => {
     set_disk_fault(:slow(2s))
     (reply, _) = tasks.all(
       () => mail(letter(), ["dee@x.test"]),
@@ -288,8 +286,7 @@ test "copies and the stand-in's own mail can't share the same free space" {
 }
 
 test "two owners who stand in for each other don't wait for each other's mailbox" {
-  mutual = `"quota_bytes": 1000, "away": {"text": "Away", "stand_in": "ann@x.test"},`
-  with_server(owners.replace(`"quota_bytes": 1000,`, mutual), () => {
+  with_server(change_owner(owners, "bob", away_with("ann@x.test")), () => {
     to = ["ann@x.test", "bob@x.test"]
     replies =
       simulate(only: [], () => tasks.map_index(2, i => mail("Hi\n", [to[i]], "gateway-{i}")))
