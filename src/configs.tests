@@ -1,6 +1,18 @@
 // Helpers that build and vary the tests' configs. They use none of the server's code.
 import json { Tree }
 
+// Nobody here is away or has rules, and only Kim has a quota.
+pub const ann_bob_and_kim = `
+  {
+    "owners": [
+      {"address": "ann@x.test"},
+      {"address": "bob@x.test"},
+      {"address": "kim@x.test", "quota_bytes": 1000}
+    ],
+    "aliases": {"sales@x.test": "ann@x.test"}
+  }
+  `
+
 // One owner's entry. `fields` is a JSON object with their other settings.
 pub fn owner_entry(address: Str, fields: Str = "\{}") -> Tree {
   var entry = parsed(json.object().put("address", address).finish())

@@ -65,6 +65,11 @@ pub fn mail(message: Str, to: [Str] = ["ann@x.test"], connection: Str = "gateway
   codes(post("zed@y.test", to, message, connection))
 }
 
+// Posts a message that takes `size` bytes in Kim's mailbox, with 150 of trace headers.
+pub fn post_to_kim(size: Int, connection: Str = "gateway") -> Text {
+  codes(post("", ["kim@x.test"], "x".repeat(size - 151) + "\n", connection))
+}
+
 // A short personal message. Each of the further `fields` ends with a newline.
 pub fn letter(
   fields: Str = "",

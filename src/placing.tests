@@ -1,4 +1,4 @@
-// These tests run the real main, and look at which folders the mail ends up in.
+// Which folder a copy ends up in on the disk. filing.tests has the rules' conditions and mistakes.
 import tasks
 import server/scenarios {
   checkpoint, main_host, power_loss, read_file, set_disk_fault, start, wait, write_file,

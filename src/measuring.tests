@@ -1,0 +1,169 @@
+// How a mailbox's size is found for its quota.
+import tasks
+import server/scenarios { read_file, remove_file, set_disk_fault, wait, write_file }
+import ./configs { ann_bob_and_kim }
+import ./scenes { letter, make_link, post_to_kim, with_server }
+
+with scenarios
+
+// ## What counts
+
+test "mail that was read or filed counts, and a reader's other files don't" {
+  with_server(ann_bob_and_kim, () => {
+    write_file("mail/kim@x.test/cur/1.a.b:2,S", "x".repeat(100))
+    write_file("mail/kim@x.test/.Sent/cur/2.a.b,S=200:2,S", "x".repeat(200))
+    for name in ["index", ".flags", "tmp/3.a.b"] { write_file("mail/kim@x.test/{name}", letter()) }
+    expect post_to_kim(701) == "452"
+    expect post_to_kim(700) == "250"
+  })
+}
+
+test "a subfolder that links to someone else's mail neither counts nor stops the mail" {
+  with_server(ann_bob_and_kim, () => {
+    write_file("mail/ann@x.test/.Team/cur/1.a.b", "x".repeat(900))
+    write_file("mail/kim@x.test/.Team/index", "")
+    make_link("mail/kim@x.test/.Team/cur", "../../ann@x.test/.Team/cur")
+    expect post_to_kim(1_000) == "250"
+  })
+}
+
+// ## A reader who is busy meanwhile
+
+// Sends Kim a message, and moves one of her files while the server waits for the disk at `slow`.
+fn post_to_kim_during_move(size: Int, slow: Str, from: Str, to: Str) -> Text {
+  set_disk_fault(:stalled("mail/kim@x.test/{slow}"))
+  (reply, _) = tasks.all(
+    () => post_to_kim(size),
+    () => {
+      wait(1s)
+      contents = read_file("mail/kim@x.test/{from}") else panic("the test wrote it")
+      remove_file("mail/kim@x.test/{from}")
+      write_file("mail/kim@x.test/{to}", contents)
+      set_disk_fault(:ok)
+    },
+  )
+  reply
+}
+
+test "a message that's taken out of the trash during a delivery still counts" {
+  with_server(ann_bob_and_kim, () => {
+    write_file("mail/kim@x.test/.Sent/cur/1.a.b:2,S", "")
+    write_file("mail/kim@x.test/.Trash/cur/2.a.b:2,S", "x".repeat(900))
+    expect post_to_kim_during_move(
+      900,
+      ".Sent/cur/1.a.b:2,S",
+      ".Trash/cur/2.a.b:2,S",
+      "cur/2.a.b:2,S",
+    ) == "452"
+  })
+}
+
+test "wherever and whenever a reader moves a message, it counts exactly once" {
+  folders = ["new", "cur", ".Sent/cur", ".Trash/cur"]
+  (slow, from, to) = (each(folders), each(folders), each(folders))
+  (size, reply) = each((400, "250"), (401, "452"))
+  with_server(ann_bob_and_kim, () => {
+    for folder in folders { write_file("mail/kim@x.test/{folder}/1.a.b", "") }
+    write_file("mail/kim@x.test/{from}/2.a.b", "x".repeat(600))
+    expect post_to_kim_during_move(size, "{slow}/1.a.b", "{from}/2.a.b", "{to}/2.a.b:2,S") == reply
+  })
+}
+
+test "a mailbox that never stops changing is taken at its largest" {
+  (size, expected) = each((400, "250"), (401, "452"))
+  with_server(ann_bob_and_kim, () => {
+    // Each measuring stops at both of these, and then finds the third file at a new size.
+    stops = ["mail/kim@x.test/cur/1.a.b", "mail/kim@x.test/cur/2.a.b"]
+    for path in stops { write_file(path, "") }
+    write_file("mail/kim@x.test/cur/3.a.b", "")
+    set_disk_fault(:stalled(stops[0]))
+    (reply, _) = tasks.all(
+      () => post_to_kim(size),
+      () => {
+        for used in [100, 600, 200, 300] {
+          wait(1s)
+          write_file("mail/kim@x.test/cur/3.a.b", "x".repeat(used))
+          set_disk_fault(:stalled(stops[1]))
+          wait(1s)
+          set_disk_fault(:stalled(stops[0]), optional: true)
+        }
+      },
+    )
+    expect reply == expected
+  })
+}
+
+// ## Sharing the sizes
+
+// Gives Kim 500 bytes, in enough files that their sizes are shared.
+fn write_many_for_kim() {
+  for i in 0..10 {
+    write_file("mail/kim@x.test/cur/{i}.a.b", "x".repeat(20))
+    write_file("mail/kim@x.test/.Sent/cur/{i}.a.b", "x".repeat(30))
+  }
+}
+
+// Each change leaves 100 bytes more or less, while the first message is being written.
+test "a message that waits behind another sees what a reader has done" {
+  (change, room) = each(("add", 200), ("replace", 200), ("remove", 400), ("rewrite", 200))
+  (excess, expected) = each((0, "250"), (1, "452"))
+  with_server(ann_bob_and_kim, () => {
+    write_many_for_kim()
+    set_disk_fault(:slow(1s))
+    (first, second, _) = tasks.all(
+      () => post_to_kim(200),
+      () => {
+        wait(if change == "rewrite" { 2500ms } else { 500ms })  // A rewrite has to come first.
+        post_to_kim(room + excess, "other")
+      },
+      () => {
+        wait(1500ms)
+        cur = "mail/kim@x.test/cur"
+        match change {
+          "add" => write_file("{cur}/10.a.b", "x".repeat(100))
+          "replace" => {
+            remove_file("{cur}/0.a.b")
+            write_file("{cur}/0.a.b:2,S", "x".repeat(120))
+          }
+          "remove" => {
+            for i in 0..5 { remove_file("{cur}/{i}.a.b") }
+          }
+          else => write_file("{cur}/0.a.b", "x".repeat(120))
+        }
+      },
+    )
+    expect first == "250" and second == expected
+  })
+}
+
+test "messages that share the sizes of a mailbox's files can't share its free space" {
+  with_server(ann_bob_and_kim, () => {
+    write_many_for_kim()
+    replies = simulate(only: [], () => tasks.map_index(4, i => post_to_kim(250, "gateway-{i}")))
+    expect replies.sorted() == ["250", "250", "452", "452"]
+  })
+}
+
+fn lookups() -> Int { Fs.stat_path.calls.size + FileInfo.stat.calls.size }
+
+// Work takes no time in a scene, so this counts what makes a large mailbox slow.
+fn lookups_for(messages: Int, files: Int, folder: Str, ending: Str) -> Int {
+  var count = 0
+  with_server(ann_bob_and_kim, () => {
+    for i in 0..files { write_file("mail/kim@x.test/{folder}/{i}.a.b{ending}", "") }
+    wait(1s)
+    set_disk_fault(:slow(1s))
+    before = lookups()
+    expect tasks.map_index(messages, i => post_to_kim(160, "gateway-{i}")).all(it => it == "250")
+    count = lookups() - before
+  })
+
+  count
+}
+
+test "a file is looked up once for a message, twice for a crowd, and never if its name has its size" {
+  (messages, ending, least, most) = each((1, ":2,S", 1, 1), (6, ":2,S", 1, 2), (6, ",S=0", 0, 0))
+  folder = each("new", "cur", ".Sent/cur")
+  added = lookups_for(messages, 110, folder, ending) - lookups_for(messages, 10, folder, ending)
+  expect 100 * least <= added <= 100 * most
+}
