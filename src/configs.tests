@@ -13,6 +13,18 @@ pub const ann_bob_and_kim = `
   }
   `
 
+// Ann is away and has rules, and Bob has a quota.
+pub const ann_and_bob = `
+  {
+    "owners": [
+      {"address": "ann@x.test", "away": {"text": "Away"},
+       "rules": [{"subject": "go", "folder": "Lists/Go"},
+                 {"subject": "sale", "folder": "Sales"}]},
+      {"address": "bob@x.test", "quota_bytes": 1000}
+    ]
+  }
+  `
+
 // One owner's entry. `fields` is a JSON object with their other settings.
 pub fn owner_entry(address: Str, fields: Str = "\{}") -> Tree {
   var entry = parsed(json.object().put("address", address).finish())

@@ -1,8 +1,12 @@
-// Deliveries with links in place of mailboxes and their parts. sweep.tests has the sweep of those.
+// Deliveries with links in place of Maildirs and their parts. sweep.tests has the sweep's.
 import io
 import tasks
 import server/scenarios { checkpoint, main_host, set_disk_fault, wait, write_file }
-import ./scenes { inbox, letter, mail, make_folder, make_link, places, remove_path, with_server }
+import ./configs { ann_and_bob }
+import ./scenes {
+  files_in, inbox, letter, mail, make_folder, make_link, notices, paths_in, places, remove_path,
+  with_server,
+}
 
 with scenarios
 
@@ -20,6 +24,8 @@ const owners = `
 fn everything_in(folder: Path) -> List<Text> {
   main_host().run_function(() => io.walk(folder, _ => true).map(entry => copy entry.name))
 }
+
+// ## Mailboxes
 
 test "a mailbox that's a link to another gets neither its own mail nor a stand-in's copy" {
   target: Path = each("eve@x.test", "/here/mail/eve@x.test")
@@ -118,5 +124,30 @@ test "nothing is written through a link that's made while the mailbox is measure
     )
     expect reply == "451"
       and everything_in("mail/bob@x.test") == ["cur", "cur/1.a.b", "store", "tmp"]
+  })
+}
+
+// ## The outbox
+
+test "the outbox takes a notice through a linked new/ that stays inside it" {
+  with_server(ann_and_bob, () => {
+    make_folder("outbox/store")
+    make_link("outbox/new", "store")
+    expect mail(letter()) == "250"
+    expect files_in("outbox/store") is [notice] and notice.contains("To: zed@y.test\n")
+  })
+}
+
+test "a link that leads out of the outbox gets no notice, and starts no quiet period" {
+  with_server(ann_and_bob, () => {
+    make_folder("elsewhere")
+    make_link("outbox/new", "../elsewhere")
+    since = checkpoint()
+    expect mail(letter()) == "250" and places() == ["ann/new"]
+    expect paths_in("outbox").is_empty() and paths_in("elsewhere").is_empty()
+    expect since.was_logged(`can't write "ann@x.test"'s away notice`)
+
+    remove_path("outbox/new")
+    expect mail(letter()) == "250" and notices().size == 1
   })
 }

@@ -1,5 +1,6 @@
 // Starting the server.
 import server/scenarios
+import ./configs { ann_and_bob }
 import ./scenes { refusal_to_start }
 
 with scenarios
@@ -18,4 +19,8 @@ test "a bad config stops the server, which says why" {
     (with_away(`"from": "2027-02-01T00:00:00Z", "until": "2027-01-01T00:00:00Z"`), "is away until"),
   )
   expect refusal_to_start(text).contains(reason)
+}
+
+test "a message limit of 0 stops the server" {
+  expect refusal_to_start(ann_and_bob, ["--max-message-bytes", "0"]).contains("--max-message-bytes")
 }

@@ -1,10 +1,15 @@
 // How a mailbox's size is found for its quota.
 import tasks
 import server/scenarios { read_file, remove_file, set_disk_fault, wait, write_file }
-import ./configs { ann_bob_and_kim }
-import ./scenes { letter, make_link, post_to_kim, with_server }
+import ./configs { ann_and_bob, ann_bob_and_kim }
+import ./scenes { inbox, letter, mail, make_link, post_to_kim, with_server }
 
 with scenarios
+
+// Mails Bob a letter that takes `size` bytes in his mailbox, with 160 of trace headers.
+fn mail_to_bob(size: Int) -> Text {
+  mail(letter(body: "x".repeat(size - 160 - letter(body: "").size)), ["bob@x.test"])
+}
 
 // ## What counts
 
@@ -15,6 +20,15 @@ test "mail that was read or filed counts, and a reader's other files don't" {
     for name in ["index", ".flags", "tmp/3.a.b"] { write_file("mail/kim@x.test/{name}", letter()) }
     expect post_to_kim(701) == "452"
     expect post_to_kim(700) == "250"
+  })
+}
+
+test "the size in a file's name is trusted, whether it's too large or too small" {
+  with_server(ann_and_bob, () => {
+    write_file("mail/bob@x.test/cur/1.a.b,S=500:2,S", "")
+    write_file("mail/bob@x.test/cur/2.a.b,S=100:2,S", "x".repeat(900))
+    expect mail_to_bob(401) == "452"
+    expect mail_to_bob(400) == "250" and inbox("bob") is [stored] and stored.size == 400
   })
 }
 
@@ -29,16 +43,18 @@ test "a subfolder that links to someone else's mail neither counts nor stops the
 
 // ## A reader who is busy meanwhile
 
-// Sends Kim a message, and moves one of her files while the server waits for the disk at `slow`.
-fn post_to_kim_during_move(size: Int, slow: Str, from: Str, to: Str) -> Text {
-  set_disk_fault(:stalled("mail/kim@x.test/{slow}"))
+// Makes a delivery, and moves a file of this owner's while the server waits for the disk at `slow`.
+// A scene can stall only a lookup by path, so `slow` has to be in a part with few files.
+fn during_move(name: Str, slow: Str, from: Str, to: Str, deliver: concurrent fn() -> Text) -> Text {
+  mailbox = "mail/{name}@x.test"
+  set_disk_fault(:stalled("{mailbox}/{slow}"))
   (reply, _) = tasks.all(
-    () => post_to_kim(size),
+    () => deliver(),
     () => {
       wait(1s)
-      contents = read_file("mail/kim@x.test/{from}") else panic("the test wrote it")
-      remove_file("mail/kim@x.test/{from}")
-      write_file("mail/kim@x.test/{to}", contents)
+      contents = read_file("{mailbox}/{from}") else panic("the test wrote it")
+      remove_file("{mailbox}/{from}")
+      write_file("{mailbox}/{to}", contents)
       set_disk_fault(:ok)
     },
   )
@@ -49,12 +65,8 @@ test "a message that's taken out of the trash during a delivery still counts" {
   with_server(ann_bob_and_kim, () => {
     write_file("mail/kim@x.test/.Sent/cur/1.a.b:2,S", "")
     write_file("mail/kim@x.test/.Trash/cur/2.a.b:2,S", "x".repeat(900))
-    expect post_to_kim_during_move(
-      900,
-      ".Sent/cur/1.a.b:2,S",
-      ".Trash/cur/2.a.b:2,S",
-      "cur/2.a.b:2,S",
-    ) == "452"
+    (slow, from, to) = (".Sent/cur/1.a.b:2,S", ".Trash/cur/2.a.b:2,S", "cur/2.a.b:2,S")
+    expect during_move("kim", slow, from, to, () => post_to_kim(900)) == "452"
   })
 }
 
@@ -65,7 +77,28 @@ test "wherever and whenever a reader moves a message, it counts exactly once" {
   with_server(ann_bob_and_kim, () => {
     for folder in folders { write_file("mail/kim@x.test/{folder}/1.a.b", "") }
     write_file("mail/kim@x.test/{from}/2.a.b", "x".repeat(600))
-    expect post_to_kim_during_move(size, "{slow}/1.a.b", "{from}/2.a.b", "{to}/2.a.b:2,S") == reply
+    expect during_move(
+      "kim",
+      "{slow}/1.a.b",
+      "{from}/2.a.b",
+      "{to}/2.a.b:2,S",
+      () => post_to_kim(size),
+    ) == reply
+  })
+}
+
+test "a message that's moved between two parts whose sizes are remembered counts exactly once" {
+  (from, to) = each((".Trash/cur", "cur"), ("cur", ".Trash/cur"))
+  (size, reply) = each((400, "250"), (401, "452"))
+  with_server(ann_and_bob, () => {
+    for i in 0..10 {
+      write_file("mail/bob@x.test/{from}/{i}.a.b", "x".repeat(30))
+      write_file("mail/bob@x.test/{to}/1{i}.a.b", "x".repeat(30))
+    }
+
+    slow = ".Sent/cur/20.a.b"
+    write_file("mail/bob@x.test/{slow}", "")
+    expect during_move("bob", slow, "{from}/0.a.b", "{to}/0.a.b", () => mail_to_bob(size)) == reply
   })
 }
 

@@ -5,6 +5,7 @@ import server/scenarios {
   start, write_file,
 }
 import ./config { Config }
+import ./configs { ann_and_bob }
 import ./scenes { codes, files_in, inbox, letter, mail, notices, post, with_server }
 import ./spellings { every_signing, every_spelling, Name }
 
@@ -183,6 +184,13 @@ test "the owner may be named in To, Cc, Bcc or their Resent- forms, and nowhere 
       expect notices().size == sent + 1
     }
   })
+}
+
+test "a sender of 254 bytes gets a notice, and a longer one doesn't" {
+  (last_label, size, count) = each((10, 254, 1), (11, 255, 0))
+  sender = "z".repeat(60) + "@" + "{"y".repeat(60)}.".repeat(3) + "t".repeat(last_label)
+  expect sender.size == size
+  with_server(ann_and_bob, () => { expect notices_for(sender, ["ann@x.test"]) == count })
 }
 
 test "a broken outbox neither stops the mail nor starts a quiet period" {

@@ -1,9 +1,9 @@
 // Which folder a copy ends up in on the disk. filing.tests has the rules' conditions and mistakes.
 import tasks
 import server/scenarios {
-  checkpoint, main_host, power_loss, read_file, set_disk_fault, start, wait, write_file,
+  checkpoint, main_host, power_loss, set_disk_fault, start, wait, write_file,
 }
-import ./configs { change_owner }
+import ./configs { ann_and_bob, change_owner }
 import ./scenes {
   files_in, inbox, letter, mail, make_folder, make_link, names_at, notices, places, remove_path,
   set_mode, with_server,
@@ -63,6 +63,16 @@ test "a list's folder is made when it's first needed, as a whole Maildir" {
     expect mail(letter("List-Id: Go talk <GO.lists.test>\n")) == "250"
     expect places() == ["ann/.Lists.Go/new", "ann/new"]
     expect ["tmp", "cur"].all(part => has_folder("ann@x.test/.Lists.Go/{part}"))
+  })
+}
+
+test "a rule's folder is spelled exactly, and the level above it isn't made" {
+  with_server(ann_and_bob, () => {
+    for part in ["new", "cur", "tmp"] { make_folder("mail/ann@x.test/.sales/{part}") }
+    expect mail(letter("Subject: sale\n")) == "250" and places() == ["ann/.Sales/new"]
+    expect mail(letter("Subject: go\n")) == "250"
+    expect places() == ["ann/.Lists.Go/new", "ann/.Sales/new"]
+    expect names_at("mail/ann@x.test") == [".Lists.Go", ".Sales", ".sales", "cur", "new", "tmp"]
   })
 }
 

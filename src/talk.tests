@@ -1,7 +1,9 @@
 // What a client is told, from the greeting to the end of a message.
 import server/scenarios { checkpoint, close, send_sigterm, wait, write_bytes }
-import ./configs { ann_bob_and_kim }
-import ./scenes { codes, files_in, inbox, letter, post, send, transaction, with_server }
+import ./configs { ann_and_bob, ann_bob_and_kim }
+import ./scenes {
+  codes, files_in, inbox, letter, notices, paths_in, post, send, transaction, with_server,
+}
 
 with scenarios
 
@@ -108,6 +110,20 @@ test "DATA needs a recipient, and the next message starts with none" {
     both = transaction("", ["ann@x.test"], letter()) + transaction("", ["bob@x.test"], letter())
     expect codes(send("a", both)) == "250 250 354 250 250 250 354 250"
     expect inbox("ann").size == 1 and inbox("bob").size == 1
+  })
+}
+
+test "LF alone ends a command but not a message's line, and the defaults fill in the rest" {
+  with_server(ann_and_bob, flags: [], () => {
+    expect send("a", "") == "220 localhost LMTP ready\r\n"
+    commands = "LHLO gateway.test\nMAIL FROM:<zed@y.test>\nRCPT TO:<ann@x.test>\nDATA\n"
+    expect codes(send("a", commands)) == "250 250 250 354"
+    expect codes(send("a", "To: ann@x.test\r\n\r\nHi\n.\nthere\r\n.\r\n")) == "250"
+
+    expect inbox("ann") is [stored]
+      and stored.ends_with("Hi\n.\nthere\n")
+      and paths_in("mail")[0].ends_with(",S={stored.size}")
+    expect notices() is [notice] and notice.contains("\nSubject: Auto: I'm away\n")
   })
 }
 
