@@ -11,6 +11,7 @@ import contextlib
 import json
 import mailbox
 import os
+import pathlib
 import smtplib
 import subprocess
 import time
@@ -116,6 +117,26 @@ def a_letter_gets_one_copy_and_one_notice():
 def a_second_server_cannot_have_the_same_data():
     with serving(plain_config()):
         assert subprocess.run(command(), timeout=60).returncode == 3
+
+
+@check
+def a_second_server_on_the_same_port_stops_and_the_first_carries_on():
+    with serving(plain_config()):
+        assert subprocess.run(command(data="other"), timeout=60).returncode == 1
+        assert post("zed@y.test", ["ann@x.test"], b"Hi\r\n") == [250]
+        assert len(messages("mail/ann@x.test")) == 1
+
+
+@check
+def every_file_and_folder_is_private_whatever_the_umask():
+    rule = {"subject": "go", "folder": "Lists/Go"}
+    letter = b"From: zed@y.test\r\nTo: ann@x.test\r\nSubject: go\r\n\r\nHi\r\n"
+    with serving({"owners": [{"address": "ann@x.test", "away": AWAY, "rules": [rule]}]}, umask=0):
+        assert post("zed@y.test", ["ann@x.test"], letter) == [250]
+        assert len(messages("mail/ann@x.test/.Lists.Go")) == 1 and len(messages("outbox")) == 1
+        for top in map(pathlib.Path, ["mail", "outbox", "data"]):
+            for path in [top, *top.rglob("*")]:
+                assert path.stat().st_mode & 0o077 == 0, path
 
 
 @check
