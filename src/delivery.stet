@@ -257,7 +257,7 @@ fn store_if_it_fits(
   claim before maildir.publish(draft) {
     (draft.is_in(mailbox) and any maildir.stage returned staged { identical(draft, staged) })
       or any maildir.stage_in(_, name, _, _, _) returned staged {
-        draft.is_in(maildir.subfolder(mailbox, name)) and identical(draft, staged)
+        draft.is_in(maildir.folder_path(mailbox, name)) and identical(draft, staged)
       }
   }
 
@@ -294,7 +294,7 @@ spec fn was_refused() -> Bool {
 }
 
 fn tagged_folder(mailbox: Path, tags: [Text]) -> FolderName? {
-  existing = maildir.subfolder_names(mailbox) catch e {
+  existing = maildir.folder_names(mailbox) catch e {
     if is_hang(e) { fail e }
     Log.line("can't list the folders of {mailbox}, so the inbox is used: {e}")
     return none

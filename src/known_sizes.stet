@@ -2,7 +2,7 @@
 // wait for the same mailbox share them. Each gets only those that were looked up after it began, so
 // it sees whatever a reader had done by then.
 
-// By folder, and then by name.
+// By the path of a new/ or a cur/, and then by name.
 pub type Sizes = Map<Text, Map<Text, Size>>
 
 // All these were looked up after `last_ticket` was given out.

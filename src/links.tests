@@ -130,9 +130,10 @@ test "nothing is written through a link that's made while the mailbox is measure
 // ## The outbox
 
 test "the outbox takes a notice through a linked new/ that stays inside it" {
+  target: Path = each("store", "../outbox/store")
   with_server(ann_and_bob, () => {
     make_folder("outbox/store")
-    make_link("outbox/new", "store")
+    make_link("outbox/new", target)
     expect mail(letter()) == "250"
     expect files_in("outbox/store") is [notice] and notice.contains("To: zed@y.test\n")
   })

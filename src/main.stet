@@ -42,7 +42,7 @@ claim before maildir.refuse_links(_) inside maildir.unless_hung { true }
 claim before maildir.used_bytes(_) inside maildir.unless_hung { true }
 claim before maildir.stage(_) inside maildir.unless_hung { true }
 claim before maildir.stage_in(_) inside maildir.unless_hung { true }
-claim before maildir.subfolder_names(_) inside maildir.unless_hung { true }
+claim before maildir.folder_names(_) inside maildir.unless_hung { true }
 claim before io.rename(_) inside maildir.unless_hung { true }
 
 data Options is cli.Cli {
