@@ -15,6 +15,7 @@ import ./maildir
 import ./outcomes { Outcome, Receipt }
 import ./quota
 import ./site { Site }
+import ./measuring
 
 // How many of a message's copies are written at once, so that their syncs overlap. More are only
 // if they'd otherwise start too late.
@@ -220,7 +221,7 @@ fn store_if_it_fits(
       and first == head
       and rest == message
       and if limit is some(bytes) {
-        any maildir.used_bytes(measured) returned used {
+        any measuring.used_bytes(measured) returned used {
           measured == mailbox and used + head.size + message.size <= bytes
         }
       }
@@ -231,14 +232,14 @@ fn store_if_it_fits(
       and first == head
       and rest == message
       and if limit is some(bytes) {
-        any maildir.used_bytes(measured) returned used {
+        any measuring.used_bytes(measured) returned used {
           measured == mailbox and used + head.size + message.size <= bytes
         }
       }
   }
 
   claim if succeeds and result is not :stored {
-    limit is some(bytes) and any maildir.used_bytes(measured) returned used {
+    limit is some(bytes) and any measuring.used_bytes(measured) returned used {
       measured == mailbox and used + head.size + message.size > bytes
     }
   }
@@ -268,7 +269,7 @@ fn store_if_it_fits(
   // A link may be made at any time, so they're looked for again after each slow step.
   maildir.refuse_links(mailbox)
   if limit is some(bytes) {
-    used = maildir.used_bytes(mailbox, ticket)
+    used = measuring.used_bytes(mailbox, ticket)
     maildir.refuse_links(mailbox)
     if quota.refusal(bytes, used, head.size + message.size) is some(outcome) { return outcome }
   }

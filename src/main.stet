@@ -22,6 +22,7 @@ import ./maildir
 import ./delivery
 import ./notices
 import ./stand_ins
+import ./measuring
 
 // Nothing gets round the claims about copies and notices.
 claim never uses maildir.publish except [delivery.store_if_it_fits, notices.send_if_due]
@@ -39,7 +40,7 @@ claim never uses history.History.record except [notices.send_if_due]
 
 // Each step on a Maildir is taken where a disk that hangs can't hold up the other tasks.
 claim before maildir.refuse_links(_) inside maildir.unless_hung { true }
-claim before maildir.used_bytes(_) inside maildir.unless_hung { true }
+claim before measuring.used_bytes(_) inside maildir.unless_hung { true }
 claim before maildir.stage(_) inside maildir.unless_hung { true }
 claim before maildir.stage_in(_) inside maildir.unless_hung { true }
 claim before maildir.folder_names(_) inside maildir.unless_hung { true }
