@@ -6,11 +6,13 @@ import tasks
 import time
 import server/slots
 import ./directory { Owner, OwnerName }
+import ./drafts
 import ./envelope { Envelope, Recipient }
 import ./filing { Place }
 import ./folder { FolderName }
 import ./header { Header }
 import ./known_sizes { Ticket }
+import ./links
 import ./maildir
 import ./outcomes { Outcome, Receipt }
 import ./quota
@@ -150,7 +152,7 @@ fn deliver_copy(
   place: Place,
 ) -> Outcome {
   claim never fails
-  claim if result is :stored { maildir.publish returned _ }
+  claim if result is :stored { drafts.publish returned _ }
 
   // The copy is tried once, in its owner's folder and against its owner's quota.
   claim store_if_it_fits.calls.size <= 1
@@ -199,24 +201,24 @@ fn store_if_it_fits(
   ticket: Ticket,
 ) -> Outcome {
   // Mail counts as stored only if it was published.
-  claim if succeeds and result is :stored { maildir.publish returned _ }
+  claim if succeeds and result is :stored { drafts.publish returned _ }
 
   // It's published once. The only second try is in the inbox, after a folder's new/ refused it.
   claim store_in_folder.calls.size <= 1
-  claim maildir.publish.calls.size <= 1 or (maildir.publish.calls.size == 2 and was_refused())
-  claim before maildir.publish(_) { not (maildir.publish returned _) }
+  claim drafts.publish.calls.size <= 1 or (drafts.publish.calls.size == 2 and was_refused())
+  claim before drafts.publish(_) { not (drafts.publish returned _) }
 
   // A rule's folder is passed over only if it's broken, and no other folder may be made.
-  claim before maildir.stage(_) {
+  claim before drafts.stage(_) {
     if place is :folder(_) { store_in_folder returned false }
   }
 
-  claim before maildir.stage_in(_, name, may_make, _, _) {
+  claim before drafts.stage_in(_, name, may_make, _, _) {
     if may_make { place is :folder(named) and named == name } else { place is :by_tag(_) }
   }
 
   // It's written only if it fits beside what was just measured, and refused only if it doesn't.
-  claim before maildir.stage(folder, first, rest) {
+  claim before drafts.stage(folder, first, rest) {
     folder == mailbox
       and first == head
       and rest == message
@@ -227,7 +229,7 @@ fn store_if_it_fits(
       }
   }
 
-  claim before maildir.stage_in(folder, _, _, first, rest) {
+  claim before drafts.stage_in(folder, _, _, first, rest) {
     folder == mailbox
       and first == head
       and rest == message
@@ -246,7 +248,7 @@ fn store_if_it_fits(
 
   // A refusal publishes nothing, and is for good only if the copy is over the whole quota.
   claim if succeeds and result is not :stored and limit is some(bytes) {
-    maildir.publish never called
+    drafts.publish never called
       and if head.size + message.size > bytes {
         result is :larger_than_quota
       } else {
@@ -255,22 +257,22 @@ fn store_if_it_fits(
   }
 
   // What's published is the draft that was just written, in this mailbox or one of its folders.
-  claim before maildir.publish(draft) {
-    (draft.is_in(mailbox) and any maildir.stage returned staged { identical(draft, staged) })
-      or any maildir.stage_in(_, name, _, _, _) returned staged {
+  claim before drafts.publish(draft) {
+    (draft.is_in(mailbox) and any drafts.stage returned staged { identical(draft, staged) })
+      or any drafts.stage_in(_, name, _, _, _) returned staged {
         draft.is_in(maildir.folder_path(mailbox, name)) and identical(draft, staged)
       }
   }
 
   // A mailbox with a link is neither written in nor called full.
-  claim before maildir.create(made) { maildir.showed_no_links(made) }
-  claim if succeeds { maildir.showed_no_links(mailbox) }
+  claim before drafts.create(made) { links.showed_none(made) }
+  claim if succeeds { links.showed_none(mailbox) }
 
   // A link may be made at any time, so they're looked for again after each slow step.
-  maildir.refuse_links(mailbox)
+  links.refuse_in_mailbox(mailbox)
   if limit is some(bytes) {
     used = measuring.used_bytes(mailbox, ticket)
-    maildir.refuse_links(mailbox)
+    links.refuse_in_mailbox(mailbox)
     if quota.refusal(bytes, used, head.size + message.size) is some(outcome) { return outcome }
   }
 
@@ -282,16 +284,16 @@ fn store_if_it_fits(
   }
 
   if not is_filed {
-    draft = maildir.stage(mailbox, head, message)
-    maildir.refuse_links(mailbox)
-    maildir.publish(draft)
+    draft = drafts.stage(mailbox, head, message)
+    links.refuse_in_mailbox(mailbox)
+    drafts.publish(draft)
   }
 
   :stored
 }
 
 spec fn was_refused() -> Bool {
-  maildir.publish failed io.Error { reason: :denied | :cross_device, .. }
+  drafts.publish failed io.Error { reason: :denied | :cross_device, .. }
 }
 
 fn tagged_folder(mailbox: Path, tags: [Text]) -> FolderName? {
@@ -312,25 +314,25 @@ fn store_in_folder(
   head: [u8],
   message: [u8],
 ) -> Bool {
-  claim if succeeds and result { maildir.publish returned _ }
-  claim if succeeds and not result { maildir.stage_in failed _ or was_refused() }
+  claim if succeeds and result { drafts.publish returned _ }
+  claim if succeeds and not result { drafts.stage_in failed _ or was_refused() }
 
   // A broken folder doesn't cost the copy. Only a hang does, or a broken mailbox, or a failure at
   // the last step.
   claim if fails {
     is_hang returned true
-      or maildir.refuse_links(mailbox) failed _
-      or (maildir.publish failed _ and not was_refused())
+      or links.refuse_in_mailbox(mailbox) failed _
+      or (drafts.publish failed _ and not was_refused())
   }
 
-  draft = maildir.stage_in(mailbox, name, may_make, head, message) catch e {
+  draft = drafts.stage_in(mailbox, name, may_make, head, message) catch e {
     if is_hang(e) { fail e }
     log_broken_folder(mailbox, name, e)
     return false
   }
 
-  maildir.refuse_links(mailbox)
-  maildir.publish(draft) catch io.Error(e) {
+  links.refuse_in_mailbox(mailbox)
+  drafts.publish(draft) catch io.Error(e) {
     // Only these say that new/ refused the file. After others it may be there, or have been read.
     if e.reason is not (:denied | :cross_device) { fail e }
     log_broken_folder(mailbox, name, e)

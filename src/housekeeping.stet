@@ -2,26 +2,16 @@
 import tasks
 import server/rules
 import ./history { database }
-import ./maildir
 import ./site { Site }
+import ./sweep
 
 const rows_per_change = 5_000  // Other changes wait for each of these.
 
 pub fn run(site: Site) {
   loop {
     forget_old_notices() catch e { Log.line("can't forget old away notices: {e}") }
-    for mailbox in site.mailboxes() { sweep(mailbox, may_be_link: false) }
-    sweep(site.outbox, may_be_link: true)
+    sweep.run(site)
     if tasks.sleep(24h) is not :woke { return }
-  }
-}
-
-fn sweep(folder: Path, may_be_link: Bool) {
-  if tasks.is_canceled() { return }
-  maildir.unless_hung(
-    () => maildir.remove_abandoned_drafts(folder, may_be_link, Clock.now())
-  ) catch e {
-    Log.line("can't remove abandoned drafts: {e}")
   }
 }
 

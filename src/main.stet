@@ -18,6 +18,8 @@ import ./history { database }
 import ./housekeeping
 import ./site { MessageLimit, Site }
 import ./talk
+import ./drafts
+import ./links
 import ./maildir
 import ./delivery
 import ./notices
@@ -25,9 +27,9 @@ import ./stand_ins
 import ./measuring
 
 // Nothing gets round the claims about copies and notices.
-claim never uses maildir.publish except [delivery.store_if_it_fits, notices.send_if_due]
+claim never uses drafts.publish except [delivery.store_if_it_fits, notices.send_if_due]
 claim never uses delivery.store_in_folder except [delivery.store_if_it_fits]
-claim never uses maildir.stage_in except [delivery.store_in_folder]
+claim never uses drafts.stage_in except [delivery.store_in_folder]
 claim never uses delivery.store_if_it_fits except [delivery.deliver_copy]
 claim never uses delivery.deliver except [talk.receive]
 claim never uses delivery.deliver_copy except [delivery.deliver_to_each]
@@ -39,10 +41,10 @@ claim never uses notices.answer except [talk.receive]
 claim never uses history.History.record except [notices.send_if_due]
 
 // Each step on a Maildir is taken where a disk that hangs can't hold up the other tasks.
-claim before maildir.refuse_links(_) inside maildir.unless_hung { true }
+claim before links.refuse_in_mailbox(_) inside maildir.unless_hung { true }
 claim before measuring.used_bytes(_) inside maildir.unless_hung { true }
-claim before maildir.stage(_) inside maildir.unless_hung { true }
-claim before maildir.stage_in(_) inside maildir.unless_hung { true }
+claim before drafts.stage(_) inside maildir.unless_hung { true }
+claim before drafts.stage_in(_) inside maildir.unless_hung { true }
 claim before maildir.folder_names(_) inside maildir.unless_hung { true }
 claim before io.rename(_) inside maildir.unless_hung { true }
 

@@ -8,6 +8,7 @@ import ./automatic { PersonalMail }
 import ./away { Away }
 import ./delivery
 import ./directory { Directory, Owner, OwnerName }
+import ./drafts
 import ./history { database, History }
 import ./maildir
 import ./outcomes { Receipt }
@@ -144,7 +145,7 @@ fn sender_key(directory: Directory, sender: Address) -> Text {
 
 fn send_if_due(outbox: Path, owner: Owner, away: Away, mail: PersonalMail, from: Str) {
   // A notice is published only once the store has saved the start of its quiet period.
-  claim before maildir.publish(_) {
+  claim before drafts.publish(_) {
     saved_state.Database<History>.change<Bool>(_, _) returned true and History.record returned true
   }
 
@@ -153,12 +154,12 @@ fn send_if_due(outbox: Path, owner: Owner, away: Away, mail: PersonalMail, from:
     recorded.0 == Text(owner.name) and recorded.1 == from and days == away.quiet_days
   }
 
-  claim maildir.publish.calls.size <= 1
+  claim drafts.publish.calls.size <= 1
   claim never uses saved_state.Tx.rollback
   claim never uses saved_state.Tx.dry_run
 
   // What's published in the outbox is this owner's notice about this message.
-  claim before maildir.stage(folder, head, rest) {
+  claim before drafts.stage(folder, head, rest) {
     folder == outbox
       and rest.size == 0
       and any Away.notice(used, author, answered, _, _) returned some(notice) {
@@ -169,14 +170,14 @@ fn send_if_due(outbox: Path, owner: Owner, away: Away, mail: PersonalMail, from:
       }
   }
 
-  claim before maildir.publish(published) {
-    any maildir.stage returned staged { identical(published, staged) }
+  claim before drafts.publish(published) {
+    any drafts.stage returned staged { identical(published, staged) }
   }
 
   // A notice is published unless the record says that none is due, the sender's address isn't safe
   // to write to, or the disk or the store fails.
   claim if succeeds {
-    maildir.publish returned _
+    drafts.publish returned _
       or (any History.is_due(_, _, time, _) returned false {
         any Clock.now returned told { told == time }
       })
@@ -189,7 +190,7 @@ fn send_if_due(outbox: Path, owner: Owner, away: Away, mail: PersonalMail, from:
   }
 
   claim if fails {
-    maildir.unless_hung failed _ or saved_state.Database.change failed _ or maildir.publish failed _
+    maildir.unless_hung failed _ or saved_state.Database.change failed _ or drafts.publish failed _
   }
 
   pair: history.Pair = (Text(owner.name), copy from)
@@ -198,12 +199,12 @@ fn send_if_due(outbox: Path, owner: Owner, away: Away, mail: PersonalMail, from:
   // The notice is written before it's recorded, so a full outbox doesn't start a quiet period. It's
   // published last, so a crash can lose it but can't repeat it.
   text = away.notice(owner.address, mail, Clock.now(), codec.hex(Random.bytes(16))) else return
-  draft = maildir.unless_hung(() => maildir.stage(outbox, text, []))
+  draft = maildir.unless_hung(() => drafts.stage(outbox, text, []))
   is_due = database.change(rules.no_caller(), (state, tx) => {
     claim before History.record(_, _, time, _) { time == old tx.now }
 
     state.record(pair, tx.now, away.quiet_days)
   })
 
-  if is_due { maildir.publish(draft) }
+  if is_due { drafts.publish(draft) }
 }
