@@ -12,27 +12,28 @@ import server/listener
 import server/saved_state
 import ./address { HostName }
 import ./config { Config }
+import ./delivery
 import ./directory { Directory, Mistake }
+import ./drafts
 import ./filing { BadRule, Rulebook }
 import ./history { database }
 import ./housekeeping
-import ./site { MessageLimit, Site }
-import ./talk
-import ./drafts
 import ./links
 import ./maildir
-import ./delivery
-import ./notices
-import ./stand_ins
 import ./measuring
+import ./notices
+import ./site { MessageLimit, Site }
+import ./stand_ins
+import ./storing
+import ./talk
 
 // Nothing gets round the claims about copies and notices.
-claim never uses drafts.publish except [delivery.store_if_it_fits, notices.send_if_due]
-claim never uses delivery.store_in_folder except [delivery.store_if_it_fits]
-claim never uses drafts.stage_in except [delivery.store_in_folder]
-claim never uses delivery.store_if_it_fits except [delivery.deliver_copy]
+claim never uses drafts.publish except [storing.store_if_it_fits, notices.send_if_due]
+claim never uses storing.store_in_folder except [storing.store_if_it_fits]
+claim never uses drafts.stage_in except [storing.store_in_folder]
+claim never uses storing.store_if_it_fits except [storing.deliver_copy]
 claim never uses delivery.deliver except [talk.receive]
-claim never uses delivery.deliver_copy except [delivery.deliver_to_each]
+claim never uses storing.deliver_copy except [delivery.deliver_to_each]
 claim never uses delivery.deliver_to_each except [delivery.deliver, stand_ins.hand_over]
 claim never uses stand_ins.hand_over except [talk.receive]
 claim never uses notices.send_if_due except [notices.answer_for]

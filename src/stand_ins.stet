@@ -5,6 +5,7 @@ import ./envelope { Envelope, Recipient }
 import ./header { Header }
 import ./outcomes { Outcome, Receipt }
 import ./site { Site }
+import ./storing
 
 // An owner who is away, and their stand-in with the address that the owner was written to at.
 data Handover { away_owner: OwnerName, to: Recipient }
@@ -53,7 +54,7 @@ pub fn hand_over(
     if stand_in_for(site.directory, it, arrived) is some(stand_in) {
       Header.read(message).is_spam
         or (any own in receipts { own.owner == stand_in and own.outcome is :stored })
-        or delivery.became_of_copy(stand_in, :stored)
+        or storing.became_of_copy(stand_in, :stored)
         or log_left_out(it.owner, stand_in) called
     }
   }
