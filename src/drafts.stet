@@ -9,16 +9,23 @@ import ./maildir { file_in, folder_path, is_directory, Part, part_of, unless_hun
 // A message in tmp/. Dropping it removes the file, unless it has been published.
 pub unique type Draft { file: Path, destination: Path } cleanup discard(file)
 
-// It's written in this Maildir's tmp/, and will be moved to the same one's new/.
-pub spec fn Draft.is_in(self, maildir: Path) -> Bool {
+// Where in a Maildir a message goes: in its own parts, or in those of one of its folders.
+pub type Target = top | folder(FolderName, IfMissing)
+
+// What to do if the folder isn't there, even if a reader removes it halfway through.
+pub type IfMissing = make | give_up
+
+// It's written in the target's tmp/, and will be moved to the same one's new/.
+pub spec fn Draft.is_at(self, maildir: Path, target: Target) -> Bool {
+  home = if target is :folder(named, _) { folder_path(maildir, named) } else { maildir }
   any name: Text {
-    @file == file_in(maildir, :tmp, name) and @destination == file_in(maildir, :new, name)
+    @file == file_in(home, :tmp, name) and @destination == file_in(home, :new, name)
   }
 }
 
 // Each level is synced even if it's there, since whoever made it may have failed or crashed before
 // its own sync. new/ is made last, so its sync covers tmp/ and cur/ too.
-pub fn create(maildir: Path) fails io.Error {
+fn create(maildir: Path) fails io.Error {
   io.make_folders(maildir)
   for part in Part.all {
     io.make_folders(part_of(maildir, part), durable: part is :new)
@@ -26,42 +33,40 @@ pub fn create(maildir: Path) fails io.Error {
 }
 
 // Writes a message made of `head` and `body`, and creates the Maildir if it isn't there.
-pub fn stage(maildir: Path, head: [u8], body: [u8]) -> Draft fails io.Error {
+pub fn stage(maildir: Path, target: Target, head: [u8], body: [u8]) -> Draft fails io.Error {
   claim if succeeds {
-    result.is_in(maildir) and io.stage_with(at: result.file) returned _
+    result.is_at(maildir, target) and io.stage_with(at: result.file) returned _
   }
 
-  create(maildir)
-  write_draft(maildir, head, body)
-}
-
-// Like `stage`, in one of a mailbox's folders. Unless `may_make` is true, this fails if the
-// folder isn't there, even if a reader removes it halfway through.
-pub fn stage_in(mailbox: Path, name: FolderName, may_make: Bool, head: [u8], body: [u8]) -> Draft
-    fails io.Error {
-  claim if succeeds {
-    result.is_in(folder_path(mailbox, name)) and io.stage_with(at: result.file) returned _
-  }
-
-  // Nothing is made but the mailbox, the folder's three parts and, if allowed, the folder.
-  claim before create(made) { made == mailbox }
+  // Nothing is made but the Maildir, the target's three parts and, if allowed, its folder.
+  claim before create(made) { made == maildir }
   claim before make_real_directory(made) {
-    (may_make and made == folder_path(mailbox, name))
-      or any part in [Part.tmp, :cur, :new] { made == part_of(folder_path(mailbox, name), part) }
+    target is :folder(name, if_missing)
+      and ((if_missing is :make and made == folder_path(maildir, name))
+        or any part in [Part.tmp, :cur, :new] { made == part_of(folder_path(maildir, name), part) })
   }
 
   claim never uses io.make_folders except [create]
   claim never uses file_details.make_folder except [make_real_directory]
 
-  create(mailbox)
-  folder = folder_path(mailbox, name)
-  if may_make { make_real_directory(folder) } else { check_real_directory(folder) }
+  create(maildir)
+  :folder(name, if_missing) = target else return write_draft(maildir, head, body)
+  folder = folder_path(maildir, name)
+  prepare_folder(folder, if_missing)
+  write_draft(folder, head, body)
+}
+
+fn prepare_folder(folder: Path, if_missing: IfMissing) fails io.Error {
+  match if_missing {
+    :make => make_real_directory(folder)
+    :give_up => check_real_directory(folder)
+  }
+
   for part in Part.all { make_real_directory(part_of(folder, part)) }
 
   // As in `create`, both levels are synced even if they were there.
   io.sync_parent(folder)
   io.sync_parent(part_of(folder, :new))
-  write_draft(folder, head, body)
 }
 
 // This never makes the directory above.

@@ -22,15 +22,17 @@ import ./links
 import ./maildir
 import ./measuring
 import ./notices
+import ./placing
 import ./site { MessageLimit, Site }
 import ./stand_ins
 import ./storing
 import ./talk
 
 // Nothing gets round the claims about copies and notices.
-claim never uses drafts.publish except [storing.store_if_it_fits, notices.send_if_due]
-claim never uses storing.store_in_folder except [storing.store_if_it_fits]
-claim never uses drafts.stage_in except [storing.store_in_folder]
+claim never uses drafts.stage except [placing.try_to_publish, notices.send_if_due]
+claim never uses drafts.publish except [placing.try_to_publish, notices.send_if_due]
+claim never uses placing.try_to_publish except [placing.place_copy]
+claim never uses placing.place_copy except [storing.store_if_it_fits]
 claim never uses storing.store_if_it_fits except [storing.deliver_copy]
 claim never uses delivery.deliver except [talk.receive]
 claim never uses storing.deliver_copy except [delivery.deliver_to_each]
@@ -45,7 +47,6 @@ claim never uses history.History.record except [notices.send_if_due]
 claim before links.refuse_in_mailbox(_) inside maildir.unless_hung { true }
 claim before measuring.used_bytes(_) inside maildir.unless_hung { true }
 claim before drafts.stage(_) inside maildir.unless_hung { true }
-claim before drafts.stage_in(_) inside maildir.unless_hung { true }
 claim before maildir.folder_names(_) inside maildir.unless_hung { true }
 claim before io.rename(_) inside maildir.unless_hung { true }
 

@@ -159,8 +159,9 @@ fn send_if_due(outbox: Path, owner: Owner, away: Away, mail: PersonalMail, from:
   claim never uses saved_state.Tx.dry_run
 
   // What's published in the outbox is this owner's notice about this message.
-  claim before drafts.stage(folder, head, rest) {
-    folder == outbox
+  claim before drafts.stage(given_outbox, target, head, rest) {
+    given_outbox == outbox
+      and target is :top
       and rest.size == 0
       and any Away.notice(used, author, answered, _, _) returned some(notice) {
         used == away
@@ -199,7 +200,7 @@ fn send_if_due(outbox: Path, owner: Owner, away: Away, mail: PersonalMail, from:
   // The notice is written before it's recorded, so a full outbox doesn't start a quiet period. It's
   // published last, so a crash can lose it but can't repeat it.
   text = away.notice(owner.address, mail, Clock.now(), codec.hex(Random.bytes(16))) else return
-  draft = maildir.unless_hung(() => drafts.stage(outbox, text, []))
+  draft = maildir.unless_hung(() => drafts.stage(outbox, :top, text, []))
   is_due = database.change(rules.no_caller(), (state, tx) => {
     claim before History.record(_, _, time, _) { time == old tx.now }
 

@@ -1,19 +1,18 @@
 // Stores one owner's copy of a message, if it fits in their quota.
 import cores
 import io
-import tasks
 import time
 import server/slots
 import ./directory { Owner, OwnerName }
 import ./drafts
 import ./envelope { Envelope, Recipient }
 import ./filing { Place }
-import ./folder { FolderName }
 import ./known_sizes { Ticket }
 import ./links
 import ./maildir
 import ./measuring
 import ./outcomes { Outcome }
+import ./placing
 import ./quota
 import ./site { Site }
 
@@ -35,10 +34,10 @@ pub fn deliver_copy(
   claim never fails
   claim if result is :stored { drafts.publish returned _ }
 
-  // The copy is tried once, in its owner's folder and against its owner's quota.
+  // The copy is tried once, in its owner's mailbox and against its owner's quota.
   claim store_if_it_fits.calls.size <= 1
-  claim before store_if_it_fits(folder, limit, _, body, given_place) {
-    folder == site.mailbox(recipient.owner)
+  claim before store_if_it_fits(given_mailbox, limit, _, body, given_place) {
+    given_mailbox == site.mailbox(recipient.owner)
       and limit == site.directory.owner(recipient.owner).quota
       and body == message
       and given_place == place
@@ -81,68 +80,34 @@ fn store_if_it_fits(
   place: Place,
   ticket: Ticket,
 ) -> Outcome {
-  // Mail counts as stored only if it was published.
+  spec size = head.size + message.size
+
+  // Mail counts as stored only if it was published, and it's placed once, as it was given.
   claim if succeeds and result is :stored { drafts.publish returned _ }
+  claim placing.place_copy.calls.size <= 1
+  claim before placing.place_copy(_, given_place, _, _) { given_place == place }
 
-  // It's published once. The only second try is in the inbox, after a folder's new/ refused it.
-  claim store_in_folder.calls.size <= 1
-  claim drafts.publish.calls.size <= 1 or (drafts.publish.calls.size == 2 and was_refused())
-  claim before drafts.publish(_) { not (drafts.publish returned _) }
-
-  // A rule's folder is passed over only if it's broken, and no other folder may be made.
-  claim before drafts.stage(_) {
-    if place is :folder(_) { store_in_folder returned false }
-  }
-
-  claim before drafts.stage_in(_, name, may_make, _, _) {
-    if may_make { place is :folder(named) and named == name } else { place is :by_tag(_) }
-  }
-
-  // It's written only if it fits beside what was just measured, and refused only if it doesn't.
-  claim before drafts.stage(folder, first, rest) {
-    folder == mailbox
+  // It's written only if it fits beside what was just measured.
+  claim before drafts.stage(given_mailbox, _, first, rest) {
+    given_mailbox == mailbox
       and first == head
       and rest == message
       and if limit is some(bytes) {
         any measuring.used_bytes(measured) returned used {
-          measured == mailbox and used + head.size + message.size <= bytes
+          measured == mailbox and used + size <= bytes
         }
       }
   }
 
-  claim before drafts.stage_in(folder, _, _, first, rest) {
-    folder == mailbox
-      and first == head
-      and rest == message
-      and if limit is some(bytes) {
-        any measuring.used_bytes(measured) returned used {
-          measured == mailbox and used + head.size + message.size <= bytes
-        }
-      }
-  }
-
+  // It's refused only if it doesn't fit. That publishes nothing, and is for good only if the copy
+  // is over the whole quota.
   claim if succeeds and result is not :stored {
-    limit is some(bytes) and any measuring.used_bytes(measured) returned used {
-      measured == mailbox and used + head.size + message.size > bytes
-    }
-  }
-
-  // A refusal publishes nothing, and is for good only if the copy is over the whole quota.
-  claim if succeeds and result is not :stored and limit is some(bytes) {
-    drafts.publish never called
-      and if head.size + message.size > bytes {
-        result is :larger_than_quota
-      } else {
-        result is :mailbox_full
-      }
-  }
-
-  // What's published is the draft that was just written, in this mailbox or one of its folders.
-  claim before drafts.publish(draft) {
-    (draft.is_in(mailbox) and any drafts.stage returned staged { identical(draft, staged) })
-      or any drafts.stage_in(_, name, _, _, _) returned staged {
-        draft.is_in(maildir.folder_path(mailbox, name)) and identical(draft, staged)
-      }
+    limit is some(bytes)
+      and (any measuring.used_bytes(measured) returned used {
+        measured == mailbox and used + size > bytes
+      })
+      and drafts.publish never called
+      and if size > bytes { result is :larger_than_quota } else { result is :mailbox_full }
   }
 
   // A mailbox with a link is neither written in nor called full.
@@ -157,76 +122,8 @@ fn store_if_it_fits(
     if quota.refusal(bytes, used, head.size + message.size) is some(outcome) { return outcome }
   }
 
-  is_filed = match place {
-    :inbox => false
-    :folder(name) => store_in_folder(mailbox, name, true, head, message)
-    :by_tag(tags) => tagged_folder(mailbox, tags) is some(name)
-      and store_in_folder(mailbox, name, false, head, message)
-  }
-
-  if not is_filed {
-    draft = drafts.stage(mailbox, head, message)
-    links.refuse_in_mailbox(mailbox)
-    drafts.publish(draft)
-  }
-
+  placing.place_copy(mailbox, place, head, message)
   :stored
-}
-
-spec fn was_refused() -> Bool {
-  drafts.publish failed io.Error { reason: :denied | :cross_device, .. }
-}
-
-fn tagged_folder(mailbox: Path, tags: [Text]) -> FolderName? {
-  existing = maildir.folder_names(mailbox) catch e {
-    if is_hang(e) { fail e }
-    Log.line("can't list the folders of {mailbox}, so the inbox is used: {e}")
-    return none
-  }
-
-  folder.picked_by_tag(tags, existing)
-}
-
-// Returns false if the folder can't be made or written in. No copy is left there.
-fn store_in_folder(
-  mailbox: Path,
-  name: FolderName,
-  may_make: Bool,
-  head: [u8],
-  message: [u8],
-) -> Bool {
-  claim if succeeds and result { drafts.publish returned _ }
-  claim if succeeds and not result { drafts.stage_in failed _ or was_refused() }
-
-  // A broken folder doesn't cost the copy. Only a hang does, or a broken mailbox, or a failure at
-  // the last step.
-  claim if fails {
-    is_hang returned true
-      or links.refuse_in_mailbox(mailbox) failed _
-      or (drafts.publish failed _ and not was_refused())
-  }
-
-  draft = drafts.stage_in(mailbox, name, may_make, head, message) catch e {
-    if is_hang(e) { fail e }
-    log_broken_folder(mailbox, name, e)
-    return false
-  }
-
-  links.refuse_in_mailbox(mailbox)
-  drafts.publish(draft) catch io.Error(e) {
-    // Only these say that new/ refused the file. After others it may be there, or have been read.
-    if e.reason is not (:denied | :cross_device) { fail e }
-    log_broken_folder(mailbox, name, e)
-    return false
-  }
-
-  true
-}
-
-fn is_hang(e: io.Error) -> Bool { e.reason is :busy or tasks.is_canceled() }
-
-fn log_broken_folder(mailbox: Path, name: FolderName, e: io.Error) {
-  Log.line("can't file in the folder {name} of {mailbox}, so the inbox is used: {e}")
 }
 
 // The headers that go above the message (RFC 5321, 4.4). They name no other recipient, since some
