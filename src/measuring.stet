@@ -64,6 +64,8 @@ fn measure(mailbox: Path, edit sizes: Sizes) -> i128 fails io.Error {
 
 // Returns the total size of these files.
 fn look_up_by_path(part: Path, names: [Text]) -> i128 fails io.Error {
+  claim if succeeds { result >= 0 }
+
   var total: i128 = 0
   for name in names {
     total += message_size(io.stat_no_follow("{part}/{name}")) else 0
@@ -75,6 +77,8 @@ fn look_up_by_path(part: Path, names: [Text]) -> i128 fails io.Error {
 // Returns the total size of these files, and adds each one's to `known`.
 fn look_up_and_remember(part: Path, names: [Text], edit known: Map<Text, Size>) -> i128
     fails io.Error {
+  claim if succeeds { result >= 0 }
+
   opened = io.Folder.open_to_read(part) catch io.Error { reason: :missing, .. } { return 0 }
   var total: i128 = 0
   for name in names {
