@@ -2,10 +2,8 @@
 // it's automatic, since a missing away notice does less harm than a mail loop.
 import extra/mime
 import ./address { Address }
-import ./signs { belongs_to_robot, blanked, marks_automatic, marks_spam, open_comments }
-
-// Reading a header takes many times its size in memory, and no person's is this large.
-const max_header_size = 256 << 10
+import ./fields { is_spam_mark, without_comments }
+import ./signs { belongs_to_robot, marks_automatic }
 
 const robot_names: [Str; 10] = [
   "mailer-daemon", "postmaster", "listserv", "majordomo", "bounce", "bounces", "noreply",
@@ -29,7 +27,7 @@ pub fn personal_mail(sender: Address?, message: [u8]) -> PersonalMail? {
   claim (result is not none)
     == (sender is some(address)
       and not belongs_to_robot(address, address.unsigned())
-      and read_headers(message) is some(header)
+      and fields.read_all(message) is some(header)
       and header.content_type() != "multipart/report"
       and (every field in header.fields() {
         not marks_automatic(field.name, field.unfolded_value())
@@ -37,7 +35,7 @@ pub fn personal_mail(sender: Address?, message: [u8]) -> PersonalMail? {
       and every value in header.get_all("From") { names_only_people(value) })
 
   from = try sender
-  headers = try read_headers(message)
+  headers = try fields.read_all(message)
   if is_robot(from) or is_marked_automatic(headers) { return none }
   if not headers.get_all("From").all(value => names_only_people(value)) { return none }
 
@@ -46,14 +44,6 @@ pub fn personal_mail(sender: Address?, message: [u8]) -> PersonalMail? {
     addressees: addresses_in(headers, ["To", "Cc", "Bcc", "Resent-To", "Resent-Cc", "Resent-Bcc"]),
     message_id: mime.parse_message_ids(headers.get("Message-ID") else []).first(),
   }
-}
-
-// Returns none unless the whole header can be read, since a mark may be in the part that can't.
-fn read_headers(message: [u8]) -> mime.Headers? {
-  end = if message.find_bytes("\n\n") is some(at) { at + 1 } else { message.size }
-  if end > max_header_size { return none }
-  headers = mime.Headers.parse(message[..min(end + 1, message.size)])
-  if headers.raw.size >= end { headers } else { none }
 }
 
 fn is_robot(sender: Address) -> Bool {
@@ -101,36 +91,12 @@ fn is_mark(field: Str, value: [u8]) -> Bool {
     "precedence" | "x-precedence" =>
       words.any(word => word is "bulk" | "list" | "junk" | "auto_reply")
     "x-auto-response-suppress" => words.any(word => word is "all" | "oof" | "autoreply")
+    // Spam begins with "yes". A later one is too doubtful to file mail by, but stops a notice.
     "x-spam-flag" => words.any(word => word == "yes")
     "content-type" => words is ["multipart/report", ..]  // `content_type` reads only the first.
     "x-autoreply" | "x-autorespond" | "x-failed-recipients" | "mailing-list" => true
     else => name.starts_with("list-")
   }
-}
-
-// Whether a field is the gateway's verdict that the message is spam, as in "Yes, score=9".
-pub fn is_spam_mark(field: Str, value: [u8]) -> Bool {
-  claim result == marks_spam(field, value)
-
-  if field.lower_ascii() is not ("x-spam-flag" | "x-spam" | "x-spam-status") { return false }
-  plain = without_comments(value.lower_ascii())
-  plain.words().list() is ["yes", ..]
-}
-
-// Puts spaces in place of a value's separators and its comments, which may be nested.
-fn without_comments(value: [u8]) -> List<u8> {
-  claim result == blanked(value)
-
-  var plain = List<u8>(), depth = 0
-  for at, byte in value {
-    invariant plain == blanked(value[..at]) and depth == open_comments(value[..at])
-
-    if byte == '(' { depth += 1 }
-    plain.push(if depth > 0 or byte is ',' | ';' { ' ' } else { byte })
-    if byte == ')' and depth > 0 { depth -= 1 }
-  }
-
-  plain
 }
 
 fn addresses_in(headers: mime.Headers, names: [Str]) -> List<Address> {

@@ -137,7 +137,7 @@ test "headers that only look like marks don't count, and nor does the body" {
 
 test "a header that can't all be read is taken to be automatic" {
   expect not is_personal("zed@y.test", "stray line\nPrecedence: bulk\nanother stray line")
-  expect not is_personal("zed@y.test", "X-Filler: {"x".repeat(max_header_size)}")
+  expect not is_personal("zed@y.test", "X-Filler: {"x".repeat(262_144)}")
 }
 
 test "a header of the largest size is read to its end" {

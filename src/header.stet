@@ -1,13 +1,8 @@
-// What the rules' conditions read in a message's header. It's read once for all the owners.
+// What the rules' conditions and the stand-ins need from a message's header. Away notices read it
+// for themselves, and fields.stet says why.
 import extra/mime
 import ./address { Address }
-import ./automatic
-
-const max_size = 256 << 10
-
-const name_bytes = ascii_set_where(c => c is '!'..='~' and c != ':')
-
-const blanks = ascii_set(" \t")
+import ./fields { blanks, is_spam_mark }
 
 // The texts have A to Z in lower case.
 pub data Header {
@@ -18,12 +13,12 @@ pub data Header {
 }
 
 pub fn Header.read(message: [u8]) -> Header {
-  headers = mime.Headers.parse(readable_fields(within_limit(message)))
+  headers = fields.read_sound_part(message)
   Header {
     authors: authors_in(headers),
     lists: Set.of(headers.get_all("List-Id").filter_map(value => list_id(value))),
     subjects: headers.get_all("Subject").map(value => subject_key(mime.decode_header_text(value))),
-    is_spam: headers.fields().any(it => automatic.is_spam_mark(it.name, it.unfolded_value())),
+    is_spam: headers.fields().any(it => is_spam_mark(it.name, it.unfolded_value())),
   }
 }
 
@@ -36,30 +31,6 @@ pub fn subject_key(text: Str) -> Text {
   }
 
   key
-}
-
-// A word that the limit cuts in two is left out, or "yesterday" could be read as "yes".
-fn within_limit(message: [u8]) -> [u8] {
-  claim result.size <= 256 * 1_024 and message.starts_with(result)
-
-  if message.size <= max_size { return message }
-  message[..message[..max_size + 1].find_last_where(byte => byte.is_space()) else 0]
-}
-
-// The lines before the first one that's neither a field nor an indented part of one. mime would
-// often add that line to the field before it, and carry on.
-fn readable_fields(message: [u8]) -> [u8] {
-  var end = 0
-  while end < message.size {
-    line = message[end..].cut('\n').0
-    name_size = line.skip(0, name_bytes)
-    begins_field = name_size > 0 and line.get(line.skip(name_size, blanks)) == ':'
-    is_indented = line.skip(0, blanks) > 0
-    if not (begins_field or (is_indented and end > 0)) { return message[..end] }
-    end += line.size + 1
-  }
-
-  message
 }
 
 fn authors_in(headers: mime.Headers) -> Set<Text> {

@@ -1,3 +1,5 @@
+import ./automatic
+
 fn header_of(fields: Str) -> Header { Header.read("{fields}\n\nX-Spam: Yes\nSubject: body\n") }
 
 test "every address in every From is an author, and a display name isn't" {
@@ -53,4 +55,10 @@ test "what a rule takes for spam never gets a notice" (before: List<u8>, after: 
   if Header.read(message).is_spam {
     expect automatic.personal_mail(Address.parse("zed@y.test"), message) is none
   }
+}
+
+test "a doubtful X-Spam-Flag stops a notice, but isn't spam" {
+  message = "X-Spam-Flag: maybe, yes\n"
+  expect not Header.read(message).is_spam
+  expect automatic.personal_mail(Address.parse("zed@y.test"), message) is none
 }
