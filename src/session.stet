@@ -58,7 +58,7 @@ pub fn Session.step(edit self, command: Command, site: Site) -> Step {
     }
     :mail(sender, size) => :reply(@begin(sender, size, site))
     :recipient(address) => :reply(@add_recipient(address, site))
-    :data => @hand_over()
+    :data => @begin_data()
     :reset => {
       @envelope = none
       :reply(:ok)
@@ -89,7 +89,7 @@ fn Session.add_recipient(edit self, address: Address, site: Site) -> Reply {
   :recipient_ok
 }
 
-fn Session.hand_over(edit self) -> Step {
+fn Session.begin_data(edit self) -> Step {
   envelope = @envelope else return :reply(:mail_first)
   if envelope.recipients.is_empty() { return :reply(:no_recipients) }
   @envelope = none
