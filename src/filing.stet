@@ -131,19 +131,25 @@ pub fn Rulebook.decide(
     any rule in rules { rule.folder == name }
   }
 
-  own = @filing_of(owner)
-  if not (@has_rules_for(owner) or own.uses_tags) { return Decision { place: :inbox } }
+  if not @has_rules_for(owner) { return @decide_without_rules(owner, recipients) }
 
   addresses = recipients.filter(it => it.owner == owner).map(it => copy it.address)
-  deciding = own.rules.first_where(it => it.matches(addresses, header))
+  rule = @filing_of(owner).rules.first_where(it => it.matches(addresses, header))
     else @common.first_where(it => it.matches(addresses, header))
-  if deciding is some(rule) {
-    place: Place = if folder.is_inbox(rule.folder) { :inbox } else { :folder(rule.folder) }
-    return Decision { place, allows_notice: rule.allows_notice }
-  }
+    else return @decide_without_rules(owner, recipients)
+  place: Place = if folder.is_inbox(rule.folder) { :inbox } else { :folder(rule.folder) }
+  Decision { place, allows_notice: rule.allows_notice }
+}
 
-  tags: List<Text> = addresses.filter_map(it => it.tag().map(tag => copy tag))
-  Decision { place: if own.uses_tags and not tags.is_empty() { :by_tag(tags) } else { :inbox } }
+// What `decide` answers if no rule matches. It needs no header.
+pub fn Rulebook.decide_without_rules(self, owner: OwnerName, recipients: [Recipient]) -> Decision {
+  if not @filing_of(owner).uses_tags { return Decision { place: :inbox } }
+
+  tags: List<Text> = recipients.filter_map(it => {
+    if it.owner == owner { it.address.tag().map(tag => copy tag) } else { none }
+  })
+
+  Decision { place: if tags.is_empty() { :inbox } else { :by_tag(tags) } }
 }
 
 spec fn Rulebook.rules_for(self, owner: OwnerName) -> [Rule] {

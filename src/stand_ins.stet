@@ -3,6 +3,7 @@ import ./delivery
 import ./directory { Directory, OwnerName }
 import ./envelope { Envelope, Recipient }
 import ./header { Header }
+import ./message { Message }
 import ./outcomes { Outcome, Receipt }
 import ./site { Site }
 import ./storing
@@ -15,23 +16,22 @@ data Handover { away_owner: OwnerName, to: Recipient }
 pub fn hand_over(
   site: Site,
   envelope: Envelope,
-  message: [u8],
+  edit message: Message,
   receipts: [Receipt],
   arrived: Moment,
 ) {
   claim never fails
 
-  // What's copied is this message, unless it's spam, and the rules see its own header and envelope.
-  claim before delivery.deliver_to_each(given_site, given_envelope, _, given_header, body) {
+  // What's copied is this message, unless it's spam, and the rules see its own envelope.
+  claim before delivery.deliver_to_each(given_site, given_envelope, _, given) {
     identical(given_site, site)
       and given_envelope == envelope
-      and body == message
-      and identical(given_header, Header.read(message))
-      and not given_header.is_spam
+      and given.bytes == old message.bytes
+      and not Header.read(given.bytes).is_spam
   }
 
   // A copy is only for the stand-in of an owner who got it while away, under that owner's address.
-  claim before delivery.deliver_to_each(_, _, copies, _, _) {
+  claim before delivery.deliver_to_each(_, _, copies, _) {
     every to in copies {
       any it in receipts {
         stand_in_for(site.directory, it, arrived) == to.owner
@@ -42,7 +42,7 @@ pub fn hand_over(
 
   // Nobody is tried twice, whether as a stand-in or as a recipient.
   claim delivery.deliver_to_each.calls.size <= 1
-  claim before delivery.deliver_to_each(_, _, copies, _, _) {
+  claim before delivery.deliver_to_each(_, _, copies, _) {
     every i, to in copies {
       (every it in receipts { it.owner != to.owner })
         and every j in 0..i { copies[j].owner != to.owner }
@@ -52,7 +52,7 @@ pub fn hand_over(
   // Each of those stand-ins has the message, unless it's spam or the log names them both.
   claim every it in receipts {
     if stand_in_for(site.directory, it, arrived) is some(stand_in) {
-      Header.read(message).is_spam
+      Header.read(old message.bytes).is_spam
         or (any own in receipts { own.owner == stand_in and own.outcome is :stored })
         or storing.became_of_copy(stand_in, :stored)
         or log_left_out(it.owner, stand_in) called
@@ -62,15 +62,12 @@ pub fn hand_over(
   claim never uses files except [delivery.deliver_to_each]
 
   due = handovers(site.directory, envelope.recipients, receipts, arrived)
-  if due.is_empty() { return }
-
-  header = Header.read(message)
-  if header.is_spam { return }
+  if due.is_empty() or message.is_spam() { return }
 
   // Nobody gets two copies, so a stand-in who is a recipient too has only their own.
   needed = outcomes.one_for_each_owner(due.map(it => copy it.to))
     .filter(stand_in => not receipts.any(it => it.owner == stand_in.owner))
-  copied = delivery.deliver_to_each(site, envelope, needed, header, message)
+  copied = delivery.deliver_to_each(site, envelope, needed, edit message)
   log_missing(due, receipts + copied)
 }
 

@@ -5,6 +5,7 @@ import server/listener
 import ./delivery
 import ./envelope { Envelope }
 import ./incoming { Incoming }
+import ./message { Message }
 import ./notices
 import ./outcomes { Receipt }
 import ./protocol
@@ -55,8 +56,8 @@ fn extensions(site: Site) -> Text {
 fn receive(edit connection: listener.Connection, site: Site, envelope: Envelope) {
   // The message that was read is delivered once, to this envelope's recipients.
   claim delivery.deliver.calls.size <= 1
-  claim before delivery.deliver(given_site, given_envelope, body) {
-    identical(given_site, site) and given_envelope == envelope and was_read(body)
+  claim before delivery.deliver(given_site, given_envelope, sent) {
+    identical(given_site, site) and given_envelope == envelope and was_read(sent.bytes)
   }
 
   // Before any of them is confirmed, the owners who were away have handed it to their stand-ins.
@@ -65,10 +66,10 @@ fn receive(edit connection: listener.Connection, site: Site, envelope: Envelope)
   }
 
   claim stand_ins.hand_over.calls.size <= 1
-  claim before stand_ins.hand_over(given_site, given_envelope, body, given, arrived) {
+  claim before stand_ins.hand_over(given_site, given_envelope, sent, given, arrived) {
     identical(given_site, site)
       and given_envelope == envelope
-      and was_read(body)
+      and was_read(sent.bytes)
       and were_issued(given)
       and any Clock.now returned time { time == arrived }
   }
@@ -116,10 +117,11 @@ fn receive(edit connection: listener.Connection, site: Site, envelope: Envelope)
 }
 
 // The stand-ins' copies come last, so that they can't hold up a recipient's own.
-fn store(site: Site, envelope: Envelope, message: [u8]) -> List<Receipt> {
+fn store(site: Site, envelope: Envelope, content: [u8]) -> List<Receipt> {
   arrived = Clock.now()
-  receipts = delivery.deliver(site, envelope, message)
-  stand_ins.hand_over(site, envelope, message, receipts, arrived)
+  var message = Message(content)
+  receipts = delivery.deliver(site, envelope, edit message)
+  stand_ins.hand_over(site, envelope, edit message, receipts, arrived)
   receipts
 }
 
