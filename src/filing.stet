@@ -133,23 +133,28 @@ pub fn Rulebook.decide(
 
   if not @has_rules_for(owner) { return @decide_without_rules(owner, recipients) }
 
-  addresses = recipients.filter(it => it.owner == owner).map(it => copy it.address)
-  rule = @filing_of(owner).rules.first_where(it => it.matches(addresses, header))
+  own = @filing_of(owner)
+  addresses = addresses_of(owner, recipients)
+  rule = own.rules.first_where(it => it.matches(addresses, header))
     else @common.first_where(it => it.matches(addresses, header))
-    else return @decide_without_rules(owner, recipients)
+    else return Decision { place: if own.uses_tags { place_by_tags(addresses) } else { :inbox } }
   place: Place = if folder.is_inbox(rule.folder) { :inbox } else { :folder(rule.folder) }
   Decision { place, allows_notice: rule.allows_notice }
 }
 
-// What `decide` answers if no rule matches. It needs no header.
+// What `decide` answers for an owner who has no rules. It needs no header.
 pub fn Rulebook.decide_without_rules(self, owner: OwnerName, recipients: [Recipient]) -> Decision {
   if not @filing_of(owner).uses_tags { return Decision { place: :inbox } }
+  Decision { place: place_by_tags(addresses_of(owner, recipients)) }
+}
 
-  tags: List<Text> = recipients.filter_map(it => {
-    if it.owner == owner { it.address.tag().map(tag => copy tag) } else { none }
-  })
+fn addresses_of(owner: OwnerName, recipients: [Recipient]) -> List<Address> {
+  recipients.filter(it => it.owner == owner).map(it => copy it.address)
+}
 
-  Decision { place: if tags.is_empty() { :inbox } else { :by_tag(tags) } }
+fn place_by_tags(addresses: [Address]) -> Place {
+  tags: List<Text> = addresses.filter_map(it => it.tag().map(tag => copy tag))
+  if tags.is_empty() { :inbox } else { :by_tag(tags) }
 }
 
 spec fn Rulebook.rules_for(self, owner: OwnerName) -> [Rule] {
