@@ -215,7 +215,7 @@ A `stand_in` that isn't an address, leads to no owner or leads back to its own o
 Power cuts are only simulated. A scene can't hang the removal of a draft, so that was only tried by hand.
 
 ## The code
-The code is in src/, and the tests of x.stet are in x.tests.
+The code is in src/. Tests are beside it, and each file of them is named for the module that it's mostly about, such as sweep.tests.
 
 | Job | Modules |
 |-|-|
